@@ -1,0 +1,76 @@
+// The networks, and the sessions over which they talk.
+import ./policy { Program }
+import ./routes { Neighbor, NetworkId, Role }
+
+pub data Network { name: Text, import_program: Program = [], export_program: Program = [] }
+
+// One direction of a link. `sender_role` is what the sender is to the receiver.
+pub data Session { from: NetworkId, to: NetworkId, sender_role: Role }
+pub type SessionId = Size
+
+table opposite(role: Role) -> Role {
+  :customer => :provider
+  :provider => :customer
+  :peer     => :peer
+  :plain    => :plain
+}
+
+pub fn Session.reversed(self) -> Session {
+  Session { from: @to, to: @from, sender_role: opposite(@sender_role) }
+}
+
+pub fn Session.sender(self) -> Neighbor { Neighbor { id: @from, role: @sender_role } }
+pub fn Session.receiver(self) -> Neighbor { Neighbor { id: @to, role: opposite(@sender_role) } }
+
+pub type Topology {
+  pub readonly networks: List<Network>,
+  pub readonly sessions: List<Session>,
+  pub readonly incoming: List<List<SessionId>>,
+  pub readonly outgoing: List<List<SessionId>>,
+}
+  claim is_index(@incoming, @sessions.map(session => session.to), @networks.size)
+  claim is_index(@outgoing, @sessions.map(session => session.from), @networks.size)
+
+// Each network's list has exactly the sessions that have that network at this end.
+pub spec fn is_index(lists: [List<SessionId>], ends: [NetworkId], network_count: Int) -> Bool {
+  lists.size == network_count
+    and (every id, end in ends { end < network_count and lists[end].has(id) })
+    and every network, ids in lists {
+      every id in ids { id < ends.size and ends[id] == network }
+    }
+}
+
+// `links` has one session of each link. Each network's neighbors end up in declaration order.
+pub fn Topology.new(take networks: List<Network>, links: [Session]) -> Topology {
+  var sessions = links + links.map(link => link.reversed())
+  sessions.sort_by(session => (session.from, session.to))
+
+  incoming = index_by_end(sessions.map(session => session.to), networks.size)
+  outgoing = index_by_end(sessions.map(session => session.from), networks.size)
+  Topology { networks, sessions, incoming, outgoing }
+}
+
+fn index_by_end(ends: [NetworkId], network_count: Size) -> List<List<SessionId>> {
+  claim is_index(result, ends, network_count)
+
+  var lists = List.filled(network_count, List<SessionId>())
+  for id, end in ends {
+    invariant is_index(lists, ends[..id], network_count)
+
+    lists[end].push(id)
+  }
+
+  lists
+}
+
+test "a link is a session each way, and neighbors are in declaration order" {
+  topology = Topology.new(["A", "B", "C"].map(name => Network { name }), [
+    Session { from: 2, to: 0, sender_role: :customer },
+    Session { from: 0, to: 1, sender_role: :peer },
+  ])
+
+  neighbors = [Neighbor { id: 1, role: :peer }, Neighbor { id: 2, role: :customer }]
+  expect topology.incoming[0].map(id => topology.sessions[id].sender()) == neighbors
+  expect topology.outgoing[0].map(id => topology.sessions[id].receiver()) == neighbors
+  expect topology.incoming[2].map(id => topology.sessions[id].sender_role) == [:provider]
+}
