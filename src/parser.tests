@@ -1,0 +1,87 @@
+fn refusal(text: Str) -> Text {
+  _ = parse(text) catch mistake { return "{mistake.line}:{mistake.column}: {mistake.message}" }
+  "accepted"
+}
+
+const sample = """
+  link A customer of B, C  # A network can be named before it's declared.
+  policy fussy \{
+    if path has C then reject
+    tag seen
+  }
+  network A \{ originate 10.0.0.0/8, 2001:db8::/32 }
+  network B \{
+    import \{ prefer 5; use fussy; accept }
+    export \{ use fussy }
+    originate 10.0.0.0/8
+  }
+  network C; link B to C
+  order turns C, A
+  """
+
+test "a whole file" {
+  scenario = parse(sample)
+  networks = scenario.topology.networks
+  expect networks.map(network => network.name) == ["A", "B", "C"]
+  expect networks[1].import_program.map(clause => clause.line) == [8, 3, 4, 8]
+  expect networks[1].export_program.map(clause => clause.line) == [3, 4]
+  expect scenario.origins.map((prefix, ids) => "{prefix} {ids}")
+    == ["10.0.0.0/8 [0, 1]", "2001:db8::/32 [0]"]
+  expect scenario.topology.sessions.map(it => "{it.from}{it.to} {it.sender_role.name}").join(", ")
+    == "01 customer, 02 customer, 10 provider, 12 plain, 20 provider, 21 plain"
+  expect scenario.order == :turns and scenario.turns == [2, 0, 1]
+}
+
+test "the order is queue unless the file says otherwise" {
+  expect parse("network A \{ originate ::/0 }").order == :queue
+}
+
+test "mistakes in the outline of a file" {
+  expect refusal("") == "1:1: no network originates a prefix"
+  expect refusal("net A") == "1:1: expected network, link, policy or order, but found 'net'"
+  expect refusal("network A\n}") == "2:1: this '}' closes nothing"
+  expect refusal("network A \{\n") == "1:12: expected '}', but found the end of the file"
+  expect refusal("network A\nnetwork A") == "2:9: there's already a network called A"
+  expect refusal("network peer") == "1:9: 'peer' is a keyword, so it can't name a network"
+  expect refusal("network A \{ originate ::/0, ::/0 }")
+    == "1:29: this network already originates ::/0"
+  expect refusal("network A \{ import \{}; import \{} }")
+    == "1:24: this network already has an import program"
+  expect refusal("order queue; order rounds") == "1:14: the order has already been stated"
+  expect refusal("order any") == "1:7: expected queue, rounds or turns, but found 'any'"
+  expect refusal("network A; order turns A, A") == "1:27: A already has a turn"
+}
+
+test "mistakes in links" {
+  two = "network A; network B\n"
+  expect refusal(two + "link A to A") == "2:11: a network can't link to itself"
+  expect refusal(two + "link A to C") == "2:11: there's no network called C"
+  expect refusal(two + "link A to B; link B peer of A") == "2:29: B and A are already linked"
+  expect refusal(two + "link A B")
+    == "2:8: expected 'to', 'customer of', 'peer of' or 'provider of', but found 'B'"
+}
+
+test "mistakes in programs" {
+  expect refusal("network A \{ import \{ use p } }") == "1:26: no policy above is called p"
+  expect refusal("policy p \{}; policy p \{}") == "1:21: there's already a policy called p"
+  expect refusal("policy p \{ use p }") == "1:12: a policy can't use another"
+  expect refusal("network A \{ export \{ prefer 1 } }")
+    == "1:22: 'prefer' has no meaning in an export program"
+  expect refusal("network A \{ import \{ prepend 1 } }")
+    == "1:22: 'prepend' has no meaning in an import program"
+  expect refusal("network A \{ import \{ if from self then reject } }")
+    == "1:22: 'from self' has no meaning in an import program"
+  expect refusal(
+    "policy p \{ if tagged x or not to A then reject }\nnetwork A \{ import \{ use p } }"
+  ) == "2:22: 'to' on line 1 has no meaning in an import program"
+}
+
+test "a damaged file is read, or refused at one of its lines" {
+  for at in 0..sample.size {
+    for damage in ["", "\n", ",", ";", "\{", "}", " network "] {
+      for text in ["{sample[..at]}{damage}", "{sample[..at]}{damage}{sample[at + 1..]}"] {
+        _ = parse(text) catch mistake { expect 1 <= mistake.line <= text.count("\n") + 1 }
+      }
+    }
+  }
+}
