@@ -1,0 +1,221 @@
+// The conversation about one prefix: what each network has heard, chosen and said. Its rules hold
+// whatever order the messages are delivered in.
+import addr
+import ./decision { Choice, Offer, admit, announce, choose, is_best }
+import ./routes { NetworkId, Route }
+import ./topology { SessionId, Topology }
+
+pub data State {
+  waiting_count: Size,
+
+  // For each network
+  is_origin: List<Bool>,
+  choices: List<Choice>,
+
+  // For each session. Only the latest message waits, since it replaces any earlier one.
+  is_waiting: List<Bool>,
+  told: List<Route?>,    // the sender's latest message, where none is a withdrawal
+  offers: List<Offer?>,  // what the receiver admitted of the last message that it read
+}
+
+pub type Exchange {
+  pub readonly state: State,
+  pub readonly prefix: addr.Net,
+  pub readonly topology: Frozen<Topology>,
+}
+  claim is_sound(@state, @topology.value, @prefix)
+  claim every network in 0..@topology.networks.size { has_chosen(@state, @topology.value, network) }
+  claim has_told_all(@state, @topology.value, @prefix)
+
+// What holds even in the middle of a step. No offer contains its receiver, and an offer is only out
+// of date while a message is waiting to replace it.
+pub spec fn is_sound(state: State, topology: Topology, prefix: addr.Net) -> Bool {
+  state.is_origin.size == state.choices.size == topology.networks.size
+    and state.is_waiting.size == state.told.size == state.offers.size == topology.sessions.size
+    and state.waiting_count == state.is_waiting.count(is_waiting => is_waiting)
+    and (every id, session in topology.sessions {
+      if state.offers[id] is some(offer) { not offer.route.path.has(session.to) }
+    })
+    and every id, session in topology.sessions {
+      state.is_waiting[id]
+        or state.offers[id] == admit(topology.networks[session.to], prefix, session, state.told[id])
+    }
+}
+
+pub spec fn has_chosen(state: State, topology: Topology, network: NetworkId) -> Bool {
+  is_best(
+    state.choices[network],
+    state.is_origin[network],
+    topology.incoming[network],
+    state.offers,
+  )
+}
+
+pub spec fn has_told(state: State, topology: Topology, prefix: addr.Net, id: SessionId) -> Bool {
+  session = topology.sessions[id]
+  state.told[id]
+    == announce(topology.networks[session.from], prefix, session, state.choices[session.from])
+}
+
+pub spec fn has_told_all(state: State, topology: Topology, prefix: addr.Net) -> Bool {
+  every id in 0..topology.sessions.size { has_told(state, topology, prefix, id) }
+}
+
+// Starts with no origin, so nobody has a route.
+pub fn Exchange.new(take topology: Frozen<Topology>, prefix: addr.Net) -> Exchange {
+  state = State {
+    waiting_count: 0,
+    is_origin: List.filled(topology.networks.size, false),
+    choices: List.filled(topology.networks.size, Choice.no_route),
+    is_waiting: List.filled(topology.sessions.size, false),
+    told: List<Route?>.filled(topology.sessions.size, none),
+    offers: List<Offer?>.filled(topology.sessions.size, none),
+  }
+
+  Exchange { state, prefix, topology }
+}
+
+pub fn Exchange.is_settled(self) -> Bool { @state.waiting_count == 0 }
+
+// Returns the sessions that have a message waiting.
+pub fn Exchange.waiting(self) -> List<SessionId> {
+  var waiting = List<SessionId>()
+  for id, is_waiting in @state.is_waiting {
+    if is_waiting { waiting.push(id) }
+  }
+
+  waiting
+}
+
+pub fn Exchange.set_origin(edit self, network: NetworkId, is_origin: Bool) {
+  var sent = List<SessionId>()
+  @state.is_origin[network] = is_origin
+  @state.reconsider(@topology.value, @prefix, network, edit sent)
+}
+
+// Delivers these sessions' messages together, and then lets their receivers choose and announce, in
+// declaration order. Returns the sessions that have joined the waiting ones.
+pub fn Exchange.deliver(edit self, batch: [SessionId]) -> List<SessionId> {
+  var receivers = List<NetworkId>(), sent = List<SessionId>()
+  for id in batch {
+    invariant is_sound(@state, @topology.value, @prefix)
+    invariant has_told_all(@state, @topology.value, @prefix)
+    invariant every network in 0..@topology.networks.size {
+      has_chosen(@state, @topology.value, network) or receivers.has(network)
+    }
+
+    if @state.receive(@topology.value, @prefix, id) { receivers.push(@topology.sessions[id].to) }
+  }
+
+  receivers.sort()
+  receivers.dedup()
+  for at, network in receivers {
+    invariant is_sound(@state, @topology.value, @prefix)
+    invariant has_told_all(@state, @topology.value, @prefix)
+    invariant every other in 0..@topology.networks.size {
+      has_chosen(@state, @topology.value, other) or receivers[at..].has(other)
+    }
+
+    @state.reconsider(@topology.value, @prefix, network, edit sent)
+  }
+
+  sent
+}
+
+// Returns whether the message changed the receiver's offer.
+fn State.receive(edit self, topology: Topology, prefix: addr.Net, id: SessionId) -> Bool {
+  require @is_waiting[id]
+  proved require is_sound(self, topology, prefix)
+  claim is_sound(self, topology, prefix)
+  claim @is_origin == old @is_origin and @choices == old @choices and @told == old @told
+  claim every network in 0..topology.networks.size {
+    if has_chosen(old self, topology, network)
+        and not (result and network == topology.sessions[id].to) {
+      has_chosen(self, topology, network)
+    }
+  }
+
+  @is_waiting[id] = false
+  @waiting_count -= 1
+
+  session = topology.sessions[id]
+  offer = admit(topology.networks[session.to], prefix, session, @told[id])
+  if offer == @offers[id] { return false }
+  @offers[id] = offer
+  true
+}
+
+fn State.reconsider(
+  edit self,
+  topology: Topology,
+  prefix: addr.Net,
+  network: NetworkId,
+  edit sent: List<SessionId>,
+) {
+  proved require is_sound(self, topology, prefix) and has_told_all(self, topology, prefix)
+  claim is_sound(self, topology, prefix) and has_told_all(self, topology, prefix)
+  claim has_chosen(self, topology, network)
+  claim @is_origin == old @is_origin and @offers == old @offers
+  claim @choices == (old @choices).with_item_at(network, @choices[network])
+
+  choice = choose(@is_origin[network], topology.incoming[network], @offers)
+  if choice == @choices[network] { return }
+
+  @choices[network] = choice
+  for at, id in topology.outgoing[network] {
+    invariant is_sound(self, topology, prefix)
+    invariant every other in 0..topology.sessions.size {
+      has_told(self, topology, prefix, other) or topology.outgoing[network][at..].has(other)
+    }
+
+    if @speak(topology, prefix, id) { sent.push(id) }
+  }
+}
+
+// Sends a message if the receiver has something new to hear. Returns whether the session has joined
+// the waiting ones.
+fn State.speak(edit self, topology: Topology, prefix: addr.Net, id: SessionId) -> Bool {
+  proved require is_sound(self, topology, prefix)
+  claim is_sound(self, topology, prefix) and has_told(self, topology, prefix, id)
+  claim @is_origin == old @is_origin and @choices == old @choices and @offers == old @offers
+  claim @told == (old @told).with_item_at(id, @told[id])
+
+  session = topology.sessions[id]
+  message = announce(topology.networks[session.from], prefix, session, @choices[session.from])
+  if message == @told[id] { return false }
+
+  @told[id] = message
+  if @is_waiting[id] { return false }
+  @is_waiting[id] = true
+  @waiting_count += 1
+  true
+}
+
+// No network's choice has a path that contains that network, at any step.
+pub proof fn no_choice_contains_its_network(exchange: Exchange) {
+  claim every network, choice in exchange.state.choices {
+    if choice is :learned(offer) { not offer.route.path.has(network) }
+  }
+}
+
+// Once no message is waiting, each choice is the best of the offers, and each offer is what the
+// receiver's policy admits of what the sender's policy announces for its present choice.
+pub proof fn settled_choices_are_best(exchange: Exchange) {
+  require exchange.is_settled()
+
+  spec state = exchange.state
+  spec topology = exchange.topology.value
+  claim every network, choice in state.choices {
+    is_best(choice, state.is_origin[network], topology.incoming[network], state.offers)
+  }
+
+  claim every id, session in topology.sessions {
+    message = announce(
+      topology.networks[session.from],
+      exchange.prefix,
+      session,
+      state.choices[session.from],
+    )
+    state.offers[id] == admit(topology.networks[session.to], exchange.prefix, session, message)
+  }
+}
