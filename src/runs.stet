@@ -1,11 +1,12 @@
 // Delivers an exchange's messages in the stated order, one step at a time.
 import ./exchange { Exchange }
+import ./queue { Queue }
 import ./routes { NetworkId }
 import ./scenario { Order }
 import ./topology { SessionId }
 
 pub type Schedule =
-  | queue(Deque<SessionId>)
+  | queue(Queue)
   | rounds
   | turns(Size, List<NetworkId>)  // the position of the next network that has something to read
 
@@ -15,7 +16,11 @@ pub type Run { pub readonly schedule: Schedule, pub readonly exchange: Exchange 
 
 pub fn Run.new(take exchange: Exchange, order: Order, turns: [NetworkId]) -> Run {
   schedule: Schedule = match order {
-    :queue => :queue(Deque.of(exchange.waiting()))
+    :queue => {
+      var queue = Queue(exchange.topology.sessions.size)
+      for id in exchange.waiting() { queue.push(id) }
+      :queue(queue)
+    }
     :rounds => :rounds
     :turns => :turns(next_reader(exchange, turns, 0), turns)
   }
@@ -28,7 +33,7 @@ pub fn Run.next_batch(self) -> List<SessionId> {
   require not @exchange.is_settled()
 
   match @schedule {
-    :queue(queue) => [queue[0]]
+    :queue(queue) => [queue.first else panic("every waiting message is in the queue")]
     :rounds => @exchange.waiting()
     :turns(at, turns) =>
       @exchange.topology.incoming[turns[at]].filter(id => @exchange.state.is_waiting[id])
@@ -39,8 +44,8 @@ pub fn Run.step(edit self) {
   sent = @exchange.deliver(@next_batch())
   match edit @schedule {
     :queue(queue) => {
-      queue.pop_front()
-      for id in sent { queue.push_back(id) }
+      queue.drop_first()
+      for id in sent { queue.push(id) }
     }
     :rounds => {}
     :turns(at, turns) => at = next_reader(@exchange, turns, at + 1)

@@ -1,0 +1,116 @@
+// Follows a run until it settles or repeats. There are finitely many states, so it does one or the
+// other in the end.
+import ./runs { Run }
+
+pub type Outcome =
+  | settles
+  | oscillates(period: Int)  // the state comes back after this many more steps
+  | undecided
+
+// `run` is the state after `steps` steps. In a cycle, it's the first state that ever comes back.
+pub data Verdict { outcome: Outcome, steps: Int, run: Run }
+
+// Returns none if the run has settled, and so has no next state.
+fn stepped(take run: Run) -> Run? {
+  claim if result is not none { not (old run).exchange.is_settled() }
+
+  if run.exchange.is_settled() { return none }
+  run.step()
+  run
+}
+
+// The state after this many steps, or none if the run settles sooner.
+pub spec fn after(start: Run, steps: Int) -> Run? {
+  if steps <= 0 { start } else { stepped(try after(start, steps - 1)) }
+}
+
+// This is Brent's method, which keeps one earlier state and not all of them. States are compared in
+// full, and never by a hash.
+pub fn decide(start: Run, max_steps: Int?) -> Verdict {
+  claim after(start, result.steps) == result.run
+  claim match result.outcome {
+    :settles => result.run.exchange.is_settled()
+    :oscillates(period) =>
+      period >= 1 and result.steps >= 0 and after(start, result.steps + period) == result.run
+    :undecided => max_steps == result.steps and not result.run.exchange.is_settled()
+  }
+
+  var run = start, steps = 0, landmark = start, landmark_step = 0
+  while not run.exchange.is_settled() {
+    invariant 0 <= landmark_step <= steps and after(start, steps) == run
+
+    if max_steps == steps { return Verdict { outcome: :undecided, steps, run } }
+
+    run.step()
+    steps += 1
+    if run == landmark { return find_first_repeat(start, steps - landmark_step) }
+    if steps > 2 * landmark_step { (landmark, landmark_step) = (run, steps) }
+  }
+
+  Verdict { outcome: :settles, steps, run }
+}
+
+// Replays the run twice, `period` steps apart, until the two are in the same state.
+fn find_first_repeat(start: Run, period: Int) -> Verdict {
+  require period >= 1
+  claim result.outcome == :oscillates(period) and result.steps >= 0
+  claim after(start, result.steps) == result.run
+  claim after(start, result.steps + period) == result.run
+
+  var ahead = start
+  for done in 0..period {
+    invariant after(start, done) == ahead
+
+    ahead.step()
+  }
+
+  var run = start, steps = 0
+  while run != ahead {
+    invariant steps >= 0 and after(start, steps) == run and after(start, steps + period) == ahead
+
+    run.step()
+    ahead.step()
+    steps += 1
+  }
+
+  Verdict { outcome: :oscillates(period), steps, run }
+}
+
+// A run that has come back to a state has a next state after any number of steps, so it never
+// settles.
+pub proof fn a_repeat_never_settles(start: Run, first: Int, period: Int, steps: Int) {
+  require first >= 0 and period >= 1 and steps >= 0
+  require after(start, first) is not none and after(start, first + period) == after(start, first)
+  claim after(start, steps) is some(run) and not run.exchange.is_settled()
+
+  keeps_going(start, first, period, steps + 1)
+}
+
+proof fn keeps_going(start: Run, first: Int, period: Int, steps: Int) {
+  require first >= 0 and period >= 1 and steps >= 0
+  require after(start, first) is not none and after(start, first + period) == after(start, first)
+  claim after(start, steps) is not none
+  decreases steps
+
+  if steps <= first + period {
+    passes_through(start, steps, first + period)
+  } else {
+    keeps_going(start, first, period, steps - period)
+    repeats_from(start, first, period, steps - period)
+  }
+}
+
+proof fn passes_through(start: Run, earlier: Int, later: Int) {
+  require 0 <= earlier <= later and after(start, later) is not none
+  claim after(start, earlier) is not none
+
+  if earlier < later { passes_through(start, earlier, later - 1) }
+}
+
+proof fn repeats_from(start: Run, first: Int, period: Int, steps: Int) {
+  require 0 <= first <= steps and period >= 1
+  require after(start, first + period) == after(start, first)
+  claim after(start, steps + period) == after(start, steps)
+
+  if first < steps { repeats_from(start, first, period, steps - 1) }
+}
