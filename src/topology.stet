@@ -50,6 +50,8 @@ pub fn Topology.new(take networks: List<Network>, links: [Session]) -> Topology 
   Topology { networks, sessions, incoming, outgoing }
 }
 
+pub fn Topology.name(self, id: NetworkId) -> Str { @networks[id].name }
+
 fn index_by_end(ends: [NetworkId], network_count: Size) -> List<List<SessionId>> {
   claim is_index(result, ends, network_count)
 

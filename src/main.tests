@@ -1,0 +1,99 @@
+// These tests run the real main on a simulated machine.
+import server/scenarios { CommandResult, run_command }
+
+const tour: [u8] = embed "../examples/tour.routes"
+const tour_report: [u8] = embed "../examples/tour.out"
+const disagree: [u8] = embed "../examples/disagree.routes"
+
+fn with_parley(scene: fn()) {
+  scenarios.run(main, autostart: false, files: [("tour", tour), ("disagree", disagree)], scene)
+}
+
+// Expects this exit code, and this report below the line that states the order.
+fn expect_report(arguments: Str, input: Str, exit_code: u8, expected: Str) {
+  with_parley(() => {
+    result = run_command(arguments, input: input)
+    expect result.stdout.cut_text("\n\n").1 == "{expected}\n"
+    expect result.exit_code == exit_code and result.stderr == ""
+  })
+}
+
+test "a settled network's paths come with the clauses responsible" with scenarios {
+  with_parley(() => {
+    expect run_command("tour") == CommandResult { stdout: tour_report.utf8_lossy() }
+  })
+}
+
+test "the command line can overrule the file's order" with scenarios {
+  with_parley(() => {
+    expect run_command("disagree --order turns --brief") == CommandResult {
+      stdout: """
+        Order: turns (each network in turn reads all its messages: Home, A, B)
+
+        192.0.2.0/24 settles after 4 steps.
+          Home originates it
+          A chooses [Home]
+          B chooses [A Home] (preference 200)
+
+        """,
+    }
+  })
+}
+
+test "ties, rival origins and rejections are explained" with scenarios {
+  expect_report(
+    "-",
+    """
+      network Z \{ originate ::/0 }
+      network Y \{ originate ::/0; export \{ tag b, tag a } }
+      network X
+      network W \{ import \{ if tagged a then reject } }
+      link X to Y, Z; link Y to W
+      """,
+    0,
+    """
+      ::/0 settles after 5 steps.
+        Z originates it
+        Y originates it
+          passes over [X Z] for its own route
+        X chooses [Z]
+          passes over [Y] (tagged a b) in a tie, since Z is declared first
+            Y export, line 2: tag b, tag a
+        W has no route
+          rejects [Y] (tagged a b)
+            Y export, line 2: tag b, tag a
+            W import, line 4: if tagged a then reject
+      """,
+  )
+}
+
+test "each prefix has its own verdict" with scenarios {
+  expect_report(
+    "- --brief --max-steps 1",
+    """
+      network A \{ originate 10.0.0.0/8, 11.0.0.0/8 }
+      network B \{ import \{ if prefix is 11.0.0.0/8 then reject } }
+      link A to B
+      """,
+    4,
+    """
+      10.0.0.0/8 is undecided: after 1 step it hasn't settled or been seen to repeat.
+
+      11.0.0.0/8 settles after 1 step.
+        A originates it
+        B has no route
+      """,
+  )
+}
+
+test "bad input is refused before anything is printed" with scenarios {
+  with_parley(() => {
+    expect run_command("-", input: "network A \{ originate ::/0 }\nlink A to B")
+      == CommandResult { exit_code: 2, stderr: "parley: -:2:11: there's no network called B\n" }
+    expect run_command("-", input: [0xff])
+      == CommandResult { exit_code: 2, stderr: "parley: -:1:1: unexpected character U+FFFD\n" }
+    expect run_command("missing")
+      == CommandResult { exit_code: 2, stderr: "parley: missing: no such file or folder\n" }
+    expect run_command(each("", "tour --order any", "tour --max-steps -1")).exit_code == 2
+  })
+}
