@@ -11,6 +11,7 @@ data Options {
   file: cli.FileOrDash,
   order: Order?,     // deliver messages in this order, whatever the file says
   brief: Bool,       // print the paths without the reasons
+  trace: Bool,       // print every message that leads up to each verdict
   max_steps: Size?,  // give up on a prefix after N steps
 }
 
@@ -37,6 +38,11 @@ fn main() -> u8 {
   }
 
   if options.order is some(order) { scenario.order = order }
-  settings = report.Settings { is_brief: options.brief, max_steps: options.max_steps }
+  settings = report.Settings {
+    is_brief: options.brief,
+    is_traced: options.trace,
+    max_steps: options.max_steps,
+  }
+
   report.run(scenario, settings).exit_code
 }

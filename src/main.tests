@@ -97,3 +97,59 @@ test "bad input is refused before anything is printed" with scenarios {
     expect run_command(each("", "tour --order any", "tour --max-steps -1")).exit_code == 2
   })
 }
+
+test "a trace shows announcements, refusals and withdrawals in order" with scenarios {
+  input = """
+    network Home \{ originate ::/0 }
+    network A \{ import \{ if from B then prefer 200 }; export \{ if from B then reject } }
+    network B \{ import \{ if from A then reject } }
+    link Home to A, B; link A to B
+    """
+  expected = """
+    ::/0, step by step:
+      Step 1
+        Home -> A: announce [Home]
+        Home -> B: announce [Home]
+        A now chooses [Home]
+        B now chooses [Home]
+      Step 2
+        A -> Home: announce [A Home], dropped as a loop
+        A -> B: announce [A Home], rejected by line 3
+        B -> Home: announce [B Home], dropped as a loop
+        B -> A: announce [B Home]
+        A now chooses [B Home] (preference 200)
+      Step 3
+        A -> Home: withdraw
+        A -> B: withdraw
+
+    ::/0 settles after 3 steps.
+      Home originates it
+      A chooses [B Home] (preference 200)
+      B chooses [Home]
+    """
+  expect_report("- --order rounds --trace --brief", input, 0, expected)
+}
+
+test "a choice in a cycle has the clauses of the offer that was read, not a later one"
+    with scenarios {
+  input = """
+    network Home \{ originate ::/0 }
+    network A \{ import \{ if from B then prefer 200 }; export \{ if from B and to C then tag far } }
+    network B \{ import \{ if from A then prefer 200 } }
+    network C \{ import \{ if tagged far then untag far } }
+    link Home to A, B; link A to B, C
+    """
+  expected = """
+      C keeps changing its mind
+        it chooses [A Home]
+        it chooses [A B Home]
+          A export, line 2: if from B and to C then tag far
+          C import, line 4: if tagged far then untag far
+
+      Waiting after step 2, and again after step 4:
+    """
+  with_parley(() => {
+    result = run_command("- --order rounds", input: input)
+    expect result.exit_code == 3 and result.stdout.contains(expected)
+  })
+}

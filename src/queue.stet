@@ -13,6 +13,16 @@ pub fn Queue.new(session_count: Size) -> Queue {
   Queue { behind: List<SessionId?>.filled(session_count, none) }
 }
 
+pub fn Queue.items(self) -> List<SessionId> {
+  var items = List<SessionId>(), next = @first
+  while next is some(id) {
+    items.push(id)
+    next = @behind[id]
+  }
+
+  items
+}
+
 pub fn Queue.push(edit self, id: SessionId) {
   require @behind[id] is none and @last != id
 

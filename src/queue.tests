@@ -13,6 +13,6 @@ test "a queue acts as a list, and its history leaves no trace" (steps: List<Smal
 
     var fresh = Queue(4)
     for id in model { fresh.push(id) }
-    expect queue.first == model.first() and queue == fresh
+    expect queue.items() == model and queue == fresh
   }
 }

@@ -1,11 +1,13 @@
 // Runs each prefix of a scenario, and prints what came of it.
+import ./cycle_report
 import ./exchange { Exchange }
 import ./runs { Run }
 import ./scenario { Scenario }
 import ./settled_report
+import ./trace
 import ./verdicts { Verdict }
 
-pub data Settings { is_brief: Bool, max_steps: Int? }
+pub data Settings { is_brief: Bool, is_traced: Bool, max_steps: Int? }
 
 // From best to worst. A scenario's is the worst of its prefixes'.
 pub table Finding | exit_code: u8 {
@@ -27,7 +29,13 @@ pub fn run(scenario: Scenario, settings: Settings) -> Finding {
     var exchange = Exchange(topology, prefix)
     for origin in origins { exchange.set_origin(origin, true) }
 
-    verdict = verdicts.decide(Run(exchange, scenario.order, scenario.turns), settings.max_steps)
+    start = Run(exchange, scenario.order, scenario.turns)
+    verdict = verdicts.decide(start, settings.max_steps)
+    if settings.is_traced and verdict.steps > 0 {
+      Console.print("\n{prefix}, step by step:")
+      trace.print_steps(start, 0, verdict.steps)
+    }
+
     worst = worse(worst, print_verdict("{prefix}", verdict, settings))
   }
 
@@ -51,6 +59,7 @@ fn print_verdict(subject: Str, verdict: Verdict, settings: Settings) -> Finding 
     :oscillates(period) => {
       repeat = "comes back after step {verdict.steps + period}"
       Console.print("\n{subject} oscillates: the whole state after step {verdict.steps} {repeat}.")
+      cycle_report.print_cycle(verdict.run, verdict.steps, period, settings.is_brief)
       :oscillation
     }
     :undecided => {

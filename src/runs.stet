@@ -40,6 +40,19 @@ pub fn Run.next_batch(self) -> List<SessionId> {
   }
 }
 
+// Returns the networks that read a message in the next step, in declaration order.
+pub fn Run.next_readers(self) -> List<NetworkId> {
+  var readers = @next_batch().map(id => @exchange.topology.sessions[id].to)
+  readers.sort()
+  readers.dedup()
+  readers
+}
+
+// Returns the sessions that have a message waiting, oldest first if the order depends on that.
+pub fn Run.waiting(self) -> List<SessionId> {
+  if @schedule is :queue(queue) { queue.items() } else { @exchange.waiting() }
+}
+
 pub fn Run.step(edit self) {
   sent = @exchange.deliver(@next_batch())
   match edit @schedule {

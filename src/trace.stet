@@ -1,0 +1,53 @@
+// Replays a run, and prints each message and each change of mind.
+import ./exchange { Exchange }
+import ./hearings { hear }
+import ./runs { Run }
+import ./topology { SessionId }
+import ./wording { choice_text, route_text }
+
+// `start` is the state after `done` steps.
+pub fn print_steps(start: Run, done: Int, count: Int) {
+  topology = start.exchange.topology.value
+  var run = start
+  for step in done..done + count {
+    Console.print("  Step {step + 1}")
+    batch = run.next_batch()
+    for id in batch {
+      Console.print("    {message_text(run.exchange, id)}{refusal(run.exchange, id)}")
+    }
+
+    earlier = run.next_readers().map(id => (id, run.exchange.state.choices[id]))
+    run.step()
+    for (id, old_choice) in earlier {
+      choice = run.exchange.state.choices[id]
+      if choice != old_choice {
+        Console.print("    {topology.name(id)} now {choice_text(topology, choice)}")
+      }
+    }
+  }
+}
+
+pub fn message_text(exchange: Exchange, id: SessionId) -> Text {
+  topology = exchange.topology.value
+  session = topology.sessions[id]
+  ends = "{topology.name(session.from)} -> {topology.name(session.to)}"
+  match exchange.state.told[id] {
+    some(route) => "{ends}: announce {route_text(topology, route)}"
+    none => "{ends}: withdraw"
+  }
+}
+
+// Says why the receiver will drop the waiting message, if it will.
+fn refusal(exchange: Exchange, id: SessionId) -> Text {
+  if exchange.state.told[id] is none { return "" }
+
+  hearing = hear(exchange, id) else panic("only a network with a route announces one")
+  match hearing.fate {
+    :looped => ", dropped as a loop"
+    :rejected => {
+      clause = hearing.import_clauses.last() else panic("only a clause can reject a route")
+      ", rejected by line {clause.line}"
+    }
+    :admitted | :withheld => ""
+  }
+}
