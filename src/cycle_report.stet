@@ -1,6 +1,9 @@
 // Prints the cycle that keeps a prefix from settling.
 import ./decision { Choice }
+import ./exchange { Exchange }
 import ./hearings { Hearing, hear }
+import ./leaks { Leak, leak_in, print_leaks }
+import ./routes { NetworkId }
 import ./runs { Run }
 import ./topology { Topology }
 import ./trace
@@ -9,13 +12,20 @@ import ./wording { choice_text, print_clauses }
 // One of the choices that a network makes in the cycle, and how it heard of the route.
 data Stop { choice: Choice, hearing: Hearing? }
 
+data Survey {
+  stops: List<List<Stop>>,  // each network's different choices, from the one that it starts with
+  leaks: Map<(NetworkId, NetworkId, NetworkId), Leak> = Map(),  // by leaker, receiver and source
+}
+
 // `start` is the first state that repeats, which came after `done` steps.
 pub fn print_cycle(start: Run, done: Int, period: Int, is_brief: Bool) {
   topology = start.exchange.topology.value
-  for network, stops in stops_in_cycle(start, period) {
+  survey = survey_cycle(start, period)
+  for network, stops in survey.stops {
     print_stops(topology, topology.name(network), stops, is_brief)
   }
 
+  print_leaks(topology, survey.leaks.values(), is_brief)
   if is_brief { return }
 
   Console.print("\n  Waiting after step {done}, and again after step {done + period}:")
@@ -36,8 +46,7 @@ fn print_stops(topology: Topology, name: Str, stops: [Stop], is_brief: Bool) {
   }
 }
 
-// Returns each network's different choices, beginning with the one that it has at the start.
-fn stops_in_cycle(start: Run, period: Int) -> List<List<Stop>> {
+fn survey_cycle(start: Run, period: Int) -> Survey {
   topology = start.exchange.topology.value
   var run = start
 
@@ -46,25 +55,35 @@ fn stops_in_cycle(start: Run, period: Int) -> List<List<Stop>> {
   var heard = List.filled_by(topology.sessions.size, id => hear(start.exchange, id))
   for _ in 0..period { step_and_listen(edit run, edit heard) }
 
-  var stops = List.filled(topology.networks.size, List<Stop>())
-  var readers = List.filled_by(topology.networks.size, network => network)
+  var survey = Survey { stops: List.filled(topology.networks.size, List<Stop>()) }
+  for hearing in heard { survey.note_leak(hearing) }
+  for network in 0..topology.networks.size { survey.note_choice(run.exchange, network, heard) }
+
   for _ in 0..period {
-    for network in readers {
-      choice = run.exchange.state.choices[network]
-      if stops[network].any(stop => stop.choice == choice) { continue }
-
-      hearings = topology.incoming[network].filter_map(id => heard[id])
-      stops[network].push(Stop { choice, hearing: hearings.first_where(it => it.led_to(choice)) })
-    }
-
-    readers = run.next_readers()
+    (batch, readers) = (run.next_batch(), run.next_readers())
     step_and_listen(edit run, edit heard)
+    for id in batch { survey.note_leak(heard[id]) }
+    for network in readers { survey.note_choice(run.exchange, network, heard) }
   }
 
-  stops
+  survey
 }
 
 fn step_and_listen(edit run: Run, edit heard: List<Hearing?>) {
   for id in run.next_batch() { heard[id] = hear(run.exchange, id) }
   run.step()
+}
+
+fn Survey.note_choice(edit self, exchange: Exchange, network: NetworkId, heard: [Hearing?]) {
+  choice = exchange.state.choices[network]
+  if @stops[network].any(stop => stop.choice == choice) { return }
+
+  hearings = exchange.topology.incoming[network].filter_map(id => heard[id])
+  @stops[network].push(Stop { choice, hearing: hearings.first_where(it => it.led_to(choice)) })
+}
+
+fn Survey.note_leak(edit self, hearing: Hearing?) {
+  leak = leak_in(hearing else return) else return
+  key = (leak.hearing.session.from, leak.hearing.session.to, leak.source.id)
+  if not @leaks.has(key) { @leaks[key] = leak }
 }

@@ -3,7 +3,7 @@
 import ./decision { Choice, export_ruling, import_ruling }
 import ./exchange { Exchange }
 import ./policy { Program }
-import ./routes { Route, default_preference }
+import ./routes { Neighbor, Route, default_preference }
 import ./topology { Session, SessionId }
 
 pub type Fate =
@@ -15,6 +15,7 @@ pub type Fate =
 // `route` is as the last program to see it left it.
 pub data Hearing {
   session: Session,
+  source: Neighbor?,  // who the sender learned it from, or none for its own route
   route: Route,
   fate: Fate,
   export_clauses: Program,
@@ -32,7 +33,14 @@ pub fn hear(exchange: Exchange, id: SessionId) -> Hearing? {
   choice = exchange.state.choices[session.from]
   exported = try export_ruling(networks[session.from], exchange.prefix, session, choice)
   message = Route { ..exported.route, preference: default_preference }
-  unread = Hearing { session, route: message, fate: :withheld, export_clauses: exported.clauses }
+  source: Neighbor? = if choice is :learned(offer) { offer.from } else { none }
+  unread = Hearing {
+    session,
+    source,
+    route: message,
+    fate: :withheld,
+    export_clauses: exported.clauses,
+  }
 
   imported = import_ruling(networks[session.to], exchange.prefix, session, message)
     else return Hearing { ..unread, fate: :looped }

@@ -6,7 +6,8 @@ import ./report
 import ./scenario { Order }
 
 // Runs the routing policies in FILE against each other, until they settle or repeat. Exits with 0
-// if they settle, 2 for bad input, 3 for an oscillation and 4 if --max-steps runs out.
+// if they settle, 1 if they settle with a leak, 2 for bad input, 3 if they oscillate and 4 if
+// --max-steps runs out.
 data Options {
   file: cli.FileOrDash,
   order: Order?,     // deliver messages in this order, whatever the file says

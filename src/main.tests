@@ -153,3 +153,51 @@ test "a choice in a cycle has the clauses of the offer that was read, not a late
     expect result.exit_code == 3 and result.stdout.contains(expected)
   })
 }
+
+test "a route leaks only from a peer or a provider, to a peer or a provider" with scenarios {
+  source = each("customer of", "peer of", "provider of", "to")
+  receiver = each("customer of", "peer of", "provider of", "to")
+  is_leak = [source, receiver].all(link => link == "peer of" or link == "provider of")
+  input = """
+    network A \{ originate ::/0 }; network B; network C
+    link A {source} B; link C {receiver} B
+    """
+  with_parley(() => {
+    result = run_command("-", input: input)
+    expect result.stdout.count("Leak: ") == Int(is_leak) and Int(result.exit_code) == Int(is_leak)
+  })
+}
+
+test "a leak is reported even if its receiver rejects it" with scenarios {
+  input = """
+    network A \{ originate ::/0 }
+    network B \{ export \{ tag oops } }
+    network C \{ import \{ if length > 1 then reject } }
+    link B customer of A; link B peer of C
+    """
+  expected = """
+      Leak: B passes a route from its provider A to its peer C
+        C rejects [B A] (tagged oops)
+          B export, line 2: tag oops
+          C import, line 3: if length > 1 then reject
+
+    """
+  with_parley(() => {
+    result = run_command("-", input: input)
+    expect result.exit_code == 1 and result.stdout.ends_with(expected)
+  })
+}
+
+test "leaks that come and go in a cycle are reported once each" with scenarios {
+  input =
+    disagree.utf8_lossy().replace("Home to", "Home provider of").replace("A to B", "A peer of B")
+  expected = """
+      Leak: A passes a route from its provider Home to its peer B
+      Leak: B passes a route from its provider Home to its peer A
+
+    """
+  with_parley(() => {
+    result = run_command("- --brief", input: input)
+    expect result.exit_code == 3 and result.stdout.ends_with("\n\n{expected}")
+  })
+}

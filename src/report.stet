@@ -1,6 +1,7 @@
 // Runs each prefix of a scenario, and prints what came of it.
 import ./cycle_report
 import ./exchange { Exchange }
+import ./leaks { print_leaks, settled_leaks }
 import ./runs { Run }
 import ./scenario { Scenario }
 import ./settled_report
@@ -12,6 +13,7 @@ pub data Settings { is_brief: Bool, is_traced: Bool, max_steps: Int? }
 // From best to worst. A scenario's is the worst of its prefixes'.
 pub table Finding | exit_code: u8 {
   clean           | 0
+  leak            | 1
   undecided       | 4
   oscillation     | 3
 }
@@ -54,7 +56,9 @@ fn print_verdict(subject: Str, verdict: Verdict, settings: Settings) -> Finding 
     :settles => {
       Console.print("\n{subject} settles after {steps}.")
       settled_report.print_choices(verdict.run.exchange, settings.is_brief)
-      :clean
+      leaks = settled_leaks(verdict.run.exchange)
+      print_leaks(verdict.run.exchange.topology.value, leaks, settings.is_brief)
+      if leaks.is_empty() { :clean } else { :leak }
     }
     :oscillates(period) => {
       repeat = "comes back after step {verdict.steps + period}"

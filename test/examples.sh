@@ -11,5 +11,6 @@ check() {
 }
 
 check tour 0
+check leak 1
 check disagree 3
 check bad-gadget 3
