@@ -13,6 +13,7 @@ pub data State {
   choices: List<Choice>,
 
   // For each session. Only the latest message waits, since it replaces any earlier one.
+  is_cut: List<Bool>,
   is_waiting: List<Bool>,
   told: List<Route?>,    // the sender's latest message, where none is a withdrawal
   offers: List<Offer?>,  // what the receiver admitted of the last message that it read
@@ -32,6 +33,7 @@ pub type Exchange {
 pub spec fn is_sound(state: State, topology: Topology, prefix: addr.Net) -> Bool {
   state.is_origin.size == state.choices.size == topology.networks.size
     and state.is_waiting.size == state.told.size == state.offers.size == topology.sessions.size
+    and state.is_cut.size == topology.sessions.size
     and state.waiting_count == state.is_waiting.count(is_waiting => is_waiting)
     and (every id, session in topology.sessions {
       if state.offers[id] is some(offer) { not offer.route.path.has(session.to) }
@@ -53,8 +55,8 @@ pub spec fn has_chosen(state: State, topology: Topology, network: NetworkId) -> 
 
 pub spec fn has_told(state: State, topology: Topology, prefix: addr.Net, id: SessionId) -> Bool {
   session = topology.sessions[id]
-  state.told[id]
-    == announce(topology.networks[session.from], prefix, session, state.choices[session.from])
+  message = announce(topology.networks[session.from], prefix, session, state.choices[session.from])
+  state.told[id] == if state.is_cut[id] { none } else { message }
 }
 
 pub spec fn has_told_all(state: State, topology: Topology, prefix: addr.Net) -> Bool {
@@ -67,6 +69,7 @@ pub fn Exchange.new(take topology: Frozen<Topology>, prefix: addr.Net) -> Exchan
     waiting_count: 0,
     is_origin: List.filled(topology.networks.size, false),
     choices: List.filled(topology.networks.size, Choice.no_route),
+    is_cut: List.filled(topology.sessions.size, false),
     is_waiting: List.filled(topology.sessions.size, false),
     told: List<Route?>.filled(topology.sessions.size, none),
     offers: List<Offer?>.filled(topology.sessions.size, none),
@@ -91,6 +94,12 @@ pub fn Exchange.set_origin(edit self, network: NetworkId, is_origin: Bool) {
   var sent = List<SessionId>()
   @state.is_origin[network] = is_origin
   @state.reconsider(@topology.value, @prefix, network, edit sent)
+}
+
+// A cut reaches the receiver as a withdrawal, which waits its turn like any other message.
+pub fn Exchange.set_cut(edit self, id: SessionId, is_cut: Bool) {
+  @state.is_cut[id] = is_cut
+  _ = @state.speak(@topology.value, @prefix, id)
 }
 
 // Delivers these sessions' messages together, and then lets their receivers choose and announce, in
@@ -127,7 +136,8 @@ fn State.receive(edit self, topology: Topology, prefix: addr.Net, id: SessionId)
   require @is_waiting[id]
   proved require is_sound(self, topology, prefix)
   claim is_sound(self, topology, prefix)
-  claim @is_origin == old @is_origin and @choices == old @choices and @told == old @told
+  claim @is_origin == old @is_origin and @is_cut == old @is_cut
+  claim @choices == old @choices and @told == old @told
   claim every network in 0..topology.networks.size {
     if has_chosen(old self, topology, network)
         and not (result and network == topology.sessions[id].to) {
@@ -155,7 +165,8 @@ fn State.reconsider(
   proved require is_sound(self, topology, prefix) and has_told_all(self, topology, prefix)
   claim is_sound(self, topology, prefix) and has_told_all(self, topology, prefix)
   claim has_chosen(self, topology, network)
-  claim @is_origin == old @is_origin and @offers == old @offers
+  claim @is_origin == old @is_origin and @is_cut == old @is_cut
+  claim @offers == old @offers
   claim @choices == (old @choices).with_item_at(network, @choices[network])
 
   choice = choose(@is_origin[network], topology.incoming[network], @offers)
@@ -177,11 +188,18 @@ fn State.reconsider(
 fn State.speak(edit self, topology: Topology, prefix: addr.Net, id: SessionId) -> Bool {
   proved require is_sound(self, topology, prefix)
   claim is_sound(self, topology, prefix) and has_told(self, topology, prefix, id)
-  claim @is_origin == old @is_origin and @choices == old @choices and @offers == old @offers
+  claim @is_origin == old @is_origin and @is_cut == old @is_cut
+  claim @choices == old @choices and @offers == old @offers
   claim @told == (old @told).with_item_at(id, @told[id])
 
   session = topology.sessions[id]
-  message = announce(topology.networks[session.from], prefix, session, @choices[session.from])
+  sender = topology.networks[session.from]
+  message: Route? = if @is_cut[id] {
+    none
+  } else {
+    announce(sender, prefix, session, @choices[session.from])
+  }
+
   if message == @told[id] { return false }
 
   @told[id] = message
@@ -199,7 +217,8 @@ pub proof fn no_choice_contains_its_network(exchange: Exchange) {
 }
 
 // Once no message is waiting, each choice is the best of the offers, and each offer is what the
-// receiver's policy admits of what the sender's policy announces for its present choice.
+// receiver's policy admits of what the sender's policy announces for its present choice. A cut
+// link has no offer.
 pub proof fn settled_choices_are_best(exchange: Exchange) {
   require exchange.is_settled()
 
@@ -216,6 +235,7 @@ pub proof fn settled_choices_are_best(exchange: Exchange) {
       session,
       state.choices[session.from],
     )
-    state.offers[id] == admit(topology.networks[session.to], exchange.prefix, session, message)
+    offer = admit(topology.networks[session.to], exchange.prefix, session, message)
+    state.offers[id] == if state.is_cut[id] { none } else { offer }
   }
 }

@@ -26,8 +26,11 @@ pub fn Hearing.led_to(self, choice: Choice) -> Bool {
   choice is :learned(offer) and offer.from.id == @session.from
 }
 
-// Follows the sender's present choice across the session. Returns none if it has no route.
+// Follows the sender's present choice across the session. Returns none if it has no route, or
+// the link is cut.
 pub fn hear(exchange: Exchange, id: SessionId) -> Hearing? {
+  if exchange.state.is_cut[id] { return none }
+
   session = exchange.topology.sessions[id]
   networks = exchange.topology.networks
   choice = exchange.state.choices[session.from]

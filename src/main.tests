@@ -201,3 +201,43 @@ test "leaks that come and go in a cycle are reported once each" with scenarios {
     expect result.exit_code == 3 and result.stdout.ends_with("\n\n{expected}")
   })
 }
+
+test "an origin can move, and only its own prefix is run again" with scenarios {
+  input = """
+    network A \{ originate 10.0.0.0/8, 11.0.0.0/8 }; network B; link A to B
+    then withdraw 10.0.0.0/8 at A
+    then originate 10.0.0.0/8 at B
+    """
+  expected = """
+    10.0.0.0/8 settles after 2 steps.
+      A originates it
+      B chooses [A]
+
+    Then withdraw 10.0.0.0/8 at A (line 2)
+
+    10.0.0.0/8 settles after 2 steps.
+      A has no route
+      B has no route
+
+    Then originate 10.0.0.0/8 at B (line 3)
+
+    10.0.0.0/8 settles after 2 steps.
+      A chooses [B]
+      B originates it
+
+    11.0.0.0/8 settles after 2 steps.
+      A originates it
+      B chooses [A]
+    """
+  expect_report("-", input, 0, expected)
+}
+
+test "an event waits for its prefix to settle" with scenarios {
+  with_parley(() => {
+    result = run_command("-", input: concat([disagree, "then cut A to B"]))
+    expect result.exit_code == 3
+    expect result.stdout.ends_with(
+      "\n\nNot reached, since it hasn't settled: cut A to B (line 11)\n"
+    )
+  })
+}

@@ -1,9 +1,10 @@
 // Reads a scenario file.
 import addr
 import ./clause_parser { Names, business_roles, read_clause, read_network, read_prefix, read_role }
+import ./event_parser { check_events, read_event }
 import ./policy { Clause, Condition, Program }
 import ./routes { NetworkId, Role }
-import ./scenario { Order, Scenario }
+import ./scenario { Event, Order, Scenario }
 import ./tokens { Token, Tokens }
 import ./topology { Network, Session, Topology }
 
@@ -21,6 +22,7 @@ type Draft {
   origins: Map<addr.Net, List<NetworkId>> = Map(),
   order: Order? = none,
   turns: Set<NetworkId> = Set(),
+  events: List<Event> = [],
 }
 
 pub fn parse(text: Str) -> Scenario {
@@ -35,12 +37,16 @@ pub fn parse(text: Str) -> Scenario {
   if draft.origins.is_empty() { fail tokens.peek().mistake("no network originates a prefix") }
 
   for id in 0..draft.networks.size { draft.turns.add(id) }
-  Scenario {
+  scenario = Scenario {
     topology: Topology(draft.networks, draft.links.values()),
     origins: draft.origins,
     order: draft.order else :queue,
     turns: draft.turns.keys(),
+    events: draft.events,
   }
+
+  check_events(scenario)
+  scenario
 }
 
 // Finds the networks before anything else is read, since policies name each other's owners.
@@ -71,7 +77,14 @@ fn Draft.read_statement(edit self, edit tokens: Tokens) {
   if tokens.eat("policy") { return @read_policy(edit tokens) }
   if tokens.eat("link") { return @read_links(edit tokens) }
   if tokens.eat("order") { return @read_order(edit tokens, first) }
-  fail tokens.expected("network, link, policy or order")
+  if tokens.eat("then") { return @add_event(read_event(edit tokens, @names)) }
+  fail tokens.expected("network, link, policy, order or then")
+}
+
+fn Draft.add_event(edit self, take event: Event) {
+  // A prefix is run even if nobody originates it at first.
+  if event.change is :origin(_, prefix, _) and not @origins.has(prefix) { @origins[prefix] = [] }
+  @events.push(event)
 }
 
 fn read_block<E>(edit tokens: Tokens, read_statement: fn(edit Tokens) fails E) {

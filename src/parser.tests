@@ -17,6 +17,7 @@ const sample = """
   }
   network C; link B to C
   order turns C, A
+  then cut C to B; then originate ::/0 at C
   """
 
 test "a whole file" {
@@ -26,10 +27,11 @@ test "a whole file" {
   expect networks[1].import_program.map(clause => clause.line) == [8, 3, 4, 8]
   expect networks[1].export_program.map(clause => clause.line) == [3, 4]
   expect scenario.origins.map((prefix, ids) => "{prefix} {ids}")
-    == ["10.0.0.0/8 [0, 1]", "2001:db8::/32 [0]"]
+    == ["10.0.0.0/8 [0, 1]", "2001:db8::/32 [0]", "::/0 []"]
   expect scenario.topology.sessions.map(it => "{it.from}{it.to} {it.sender_role.name}").join(", ")
     == "01 customer, 02 customer, 10 provider, 12 plain, 20 provider, 21 plain"
   expect scenario.order == :turns and scenario.turns == [2, 0, 1]
+  expect scenario.events.map(event => event.source) == ["cut C to B", "originate ::/0 at C"]
 }
 
 test "the order is queue unless the file says otherwise" {
@@ -38,7 +40,7 @@ test "the order is queue unless the file says otherwise" {
 
 test "mistakes in the outline of a file" {
   expect refusal("") == "1:1: no network originates a prefix"
-  expect refusal("net A") == "1:1: expected network, link, policy or order, but found 'net'"
+  expect refusal("net A") == "1:1: expected network, link, policy, order or then, but found 'net'"
   expect refusal("network A\n}") == "2:1: this '}' closes nothing"
   expect refusal("network A \{\n") == "1:12: expected '}', but found the end of the file"
   expect refusal("network A\nnetwork A") == "2:9: there's already a network called A"
@@ -74,6 +76,19 @@ test "mistakes in programs" {
   expect refusal(
     "policy p \{ if tagged x or not to A then reject }\nnetwork A \{ import \{ use p } }"
   ) == "2:22: 'to' on line 1 has no meaning in an import program"
+}
+
+test "events that would change nothing" {
+  start = "network A \{ originate ::/0 }; network B; network C; link A to B\nthen "
+  expect refusal(start + "cut A to C") == "2:6: can't cut A to C: there's no such link"
+  expect refusal(start + "restore A to B") == "2:6: can't restore A to B: that link isn't cut"
+  expect refusal(start + "cut A to B; then cut B to A")
+    == "2:23: can't cut B to A: that link is already cut"
+  expect refusal(start + "originate ::/0 at A")
+    == "2:6: can't originate ::/0 at A: it already originates that prefix"
+  expect refusal(start + "withdraw ::/0 at B")
+    == "2:6: can't withdraw ::/0 at B: it doesn't originate that prefix"
+  expect refusal(start + "cut A to B; then restore B to A; then cut A to B") == "accepted"
 }
 
 test "a damaged file is read, or refused at one of its lines" {

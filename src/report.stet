@@ -3,14 +3,14 @@ import ./cycle_report
 import ./exchange { Exchange }
 import ./leaks { print_leaks, settled_leaks }
 import ./runs { Run }
-import ./scenario { Scenario }
+import ./scenario { Change, Scenario }
 import ./settled_report
 import ./trace
 import ./verdicts { Verdict }
 
 pub data Settings { is_brief: Bool, is_traced: Bool, max_steps: Int? }
 
-// From best to worst. A scenario's is the worst of its prefixes'.
+// From best to worst. A scenario's is the worst of its verdicts'.
 pub table Finding | exit_code: u8 {
   clean           | 0
   leak            | 1
@@ -31,17 +31,51 @@ pub fn run(scenario: Scenario, settings: Settings) -> Finding {
     var exchange = Exchange(topology, prefix)
     for origin in origins { exchange.set_origin(origin, true) }
 
-    start = Run(exchange, scenario.order, scenario.turns)
-    verdict = verdicts.decide(start, settings.max_steps)
-    if settings.is_traced and verdict.steps > 0 {
-      Console.print("\n{prefix}, step by step:")
-      trace.print_steps(start, 0, verdict.steps)
-    }
-
-    worst = worse(worst, print_verdict("{prefix}", verdict, settings))
+    worst = worse(worst, run_prefix(scenario, exchange, settings))
   }
 
   worst
+}
+
+// Runs the prefix once from the start, and again after each event, for as long as it settles.
+fn run_prefix(scenario: Scenario, take exchange: Exchange, settings: Settings) -> Finding {
+  var worst = run_stage(scenario, edit exchange, settings)
+  for event in scenario.events {
+    if not event.concerns(exchange.prefix) { continue }
+
+    if worst is :undecided | :oscillation {
+      Console.print("\nNot reached, since it hasn't settled: {event.source} (line {event.line})")
+      continue
+    }
+
+    Console.print("\nThen {event.source} (line {event.line})")
+    apply(event.change, edit exchange)
+    worst = worse(worst, run_stage(scenario, edit exchange, settings))
+  }
+
+  worst
+}
+
+fn apply(change: Change, edit exchange: Exchange) {
+  match change {
+    :origin(network, _, is_origin) => exchange.set_origin(network, is_origin)
+    :link(a, b, is_cut) => for (from, to) in [(a, b), (b, a)] {
+      id = exchange.topology.session_between(from, to) else panic("the parser found the link")
+      exchange.set_cut(id, is_cut)
+    }
+  }
+}
+
+fn run_stage(scenario: Scenario, edit exchange: Exchange, settings: Settings) -> Finding {
+  start = Run(exchange, scenario.order, scenario.turns)
+  verdict = verdicts.decide(start, settings.max_steps)
+  if settings.is_traced and verdict.steps > 0 {
+    Console.print("\n{exchange.prefix}, step by step:")
+    trace.print_steps(start, 0, verdict.steps)
+  }
+
+  exchange = verdict.run.exchange
+  print_verdict(verdict, settings)
 }
 
 fn print_order(scenario: Scenario) {
@@ -50,11 +84,12 @@ fn print_order(scenario: Scenario) {
   Console.print("Order: {scenario.order.name} ({scenario.order.meaning}{sequence})")
 }
 
-fn print_verdict(subject: Str, verdict: Verdict, settings: Settings) -> Finding {
+fn print_verdict(verdict: Verdict, settings: Settings) -> Finding {
+  prefix = verdict.run.exchange.prefix
   steps = verdict.steps.with_noun("step", "steps")
   match verdict.outcome {
     :settles => {
-      Console.print("\n{subject} settles after {steps}.")
+      Console.print("\n{prefix} settles after {steps}.")
       settled_report.print_choices(verdict.run.exchange, settings.is_brief)
       leaks = settled_leaks(verdict.run.exchange)
       print_leaks(verdict.run.exchange.topology.value, leaks, settings.is_brief)
@@ -62,13 +97,13 @@ fn print_verdict(subject: Str, verdict: Verdict, settings: Settings) -> Finding 
     }
     :oscillates(period) => {
       repeat = "comes back after step {verdict.steps + period}"
-      Console.print("\n{subject} oscillates: the whole state after step {verdict.steps} {repeat}.")
+      Console.print("\n{prefix} oscillates: the whole state after step {verdict.steps} {repeat}.")
       cycle_report.print_cycle(verdict.run, verdict.steps, period, settings.is_brief)
       :oscillation
     }
     :undecided => {
       Console.print(
-        "\n{subject} is undecided: after {steps} it hasn't settled or been seen to repeat."
+        "\n{prefix} is undecided: after {steps} it hasn't settled or been seen to repeat."
       )
       :undecided
     }

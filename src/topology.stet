@@ -52,6 +52,10 @@ pub fn Topology.new(take networks: List<Network>, links: [Session]) -> Topology 
 
 pub fn Topology.name(self, id: NetworkId) -> Str { @networks[id].name }
 
+pub fn Topology.session_between(self, from: NetworkId, to: NetworkId) -> SessionId? {
+  @outgoing[from].first_where(id => @sessions[id].to == to)
+}
+
 fn index_by_end(ends: [NetworkId], network_count: Size) -> List<List<SessionId>> {
   claim is_index(result, ends, network_count)
 

@@ -11,6 +11,7 @@ check() {
 }
 
 check tour 0
+check wedgie 0
 check leak 1
 check disagree 3
 check bad-gadget 3
