@@ -5,18 +5,19 @@ import ./decision { Choice, Offer, admit, announce, choose, is_best }
 import ./routes { NetworkId, Route }
 import ./topology { SessionId, Topology }
 
+// States are compared at every step, so the fields that are cheapest to compare come first.
 pub data State {
   waiting_count: Size,
+
+  // For each session. Only the latest message waits, since it replaces any earlier one.
+  is_waiting: List<Bool>,
+  is_cut: List<Bool>,
+  told: List<Route?>,    // the sender's latest message, where none is a withdrawal
+  offers: List<Offer?>,  // what the receiver admitted of the last message that it read
 
   // For each network
   is_origin: List<Bool>,
   choices: List<Choice>,
-
-  // For each session. Only the latest message waits, since it replaces any earlier one.
-  is_cut: List<Bool>,
-  is_waiting: List<Bool>,
-  told: List<Route?>,    // the sender's latest message, where none is a withdrawal
-  offers: List<Offer?>,  // what the receiver admitted of the last message that it read
 }
 
 pub type Exchange {

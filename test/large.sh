@@ -1,0 +1,67 @@
+#!/bin/sh
+# Runs the built program on large and awkward inputs.
+set -eu
+
+# Checks the exit code, and leaves the report in out and any complaint in err.
+run() {
+  expected=$1
+  shift
+  code=0
+  "$PROGRAM" "$@" > out 2> err || code=$?
+  [ "$code" = "$expected" ] || { echo "$*: expected exit code $expected, but got $code"; exit 1; }
+}
+
+count() {
+  found=$(grep -cF -- "$2" "$1" || true)
+  [ "$found" = "$3" ] || { echo "expected $3 lines with '$2', but found $found"; exit 1; }
+}
+
+# About as many networks as the internet has, each with two providers.
+awk 'BEGIN {
+  print "policy in { if from customer then prefer 200 }"
+  print "policy out { if from self or from customer or to customer then accept; reject }"
+  for (i = 0; i < 75000; i++) {
+    own = i == 74999 ? "originate 10.0.0.0/8;" : ""
+    print "network N" i " { " own " import { use in }; export { use out } }"
+    if (i > 0) print "link N" i " customer of N" int(i / 8)
+    if (int(i / 9) != int(i / 8)) print "link N" i " customer of N" int(i / 9)
+  }
+}' > internet
+for order in queue rounds turns; do
+  run 0 internet --brief --order $order
+  count out " chooses " 74999
+done
+
+# Very long paths.
+awk 'BEGIN {
+  print "network N0 { originate ::/0 }"
+  for (i = 1; i < 2000; i++) print "network N" i "; link N" i " to N" i - 1
+}' > chain
+run 0 chain --order rounds
+count out "N1999 chooses [N1998 N1997 " 1
+
+# A withdrawal in a full mesh, where each network tries stale paths before it gives up.
+awk 'BEGIN {
+  print "network N0 { originate ::/0 }; then withdraw ::/0 at N0"
+  for (i = 1; i < 50; i++) {
+    print "network N" i
+    for (j = 0; j < i; j++) print "link N" i " to N" j
+  }
+}' > mesh
+run 0 mesh --brief
+count out "has no route" 50
+
+# The deepest condition that's allowed, and one that's far deeper.
+nested() {
+  awk -v depth="$1" 'BEGIN {
+    for (i = 0; i < depth; i++) { left = left "(from A and "; right = right ")" }
+    print "network A { originate ::/0 }; link A to B"
+    print "network B { import { if " left "from A" right " then reject } }"
+  }' > nested
+}
+nested 999
+run 0 nested
+count out "B has no route" 1
+nested 10000
+run 2 nested
+count err "nested too deeply" 1
