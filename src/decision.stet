@@ -27,6 +27,18 @@ pub fn import_ruling(
 pub fn admit(receiver: Network, prefix: addr.Net, session: Session, message: Route?) -> Offer? {
   claim if result is some(offer) { not offer.route.path.has(session.to) }
   claim if result is some(offer) { message is some(route) and offer.route.path == route.path }
+  claim if result is some(offer) { offer.from == session.sender() }
+
+  // Any other path is admitted exactly when the receiver's own program accepts it.
+  claim if message is some(route) and not route.path.has(session.to) {
+    context = Context { prefix, from: session.sender(), to: none }
+    verdict = policy.run(receiver.import_program, context, route)
+    if verdict.is_accepted {
+      result is some(offer) and offer.route == verdict.route
+    } else {
+      result is none
+    }
+  }
 
   ruling = try import_ruling(receiver, prefix, session, try message)
   if ruling.is_accepted { Offer { from: session.sender(), route: ruling.route } } else { none }

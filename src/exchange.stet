@@ -240,3 +240,18 @@ pub proof fn settled_choices_are_best(exchange: Exchange) {
     state.offers[id] == if state.is_cut[id] { none } else { offer }
   }
 }
+
+// Once things settle, nobody is left with a stale route. Its link is up, and the rest of its path
+// is the one that the neighbor really uses.
+pub proof fn settled_paths_are_live(exchange: Exchange, id: SessionId) {
+  require exchange.is_settled() and id < exchange.topology.sessions.size
+
+  spec sender = exchange.topology.sessions[id].from
+  claim if exchange.state.offers[id] is some(offer) {
+    not exchange.state.is_cut[id] and match exchange.state.choices[sender] {
+      :no_route => false
+      :own => exchange.state.is_origin[sender] and offer.route.path == [sender]
+      :learned(onward) => offer.route.path == [sender] + onward.route.path
+    }
+  }
+}
