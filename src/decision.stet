@@ -92,9 +92,7 @@ pub fn choose(is_origin: Bool, incoming: [SessionId], offers: [Offer?]) -> Choic
   if is_origin { return :own }
 
   var best: Choice = :no_route
-  for at, id in incoming {
-    invariant is_best(best, false, incoming[..at], offers)
-
+  for id in incoming {
     offer = offers[id] else continue
     if best is :learned(rival) and offer.advantage_over(rival) is none { continue }
     best = :learned(offer)

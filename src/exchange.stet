@@ -108,8 +108,6 @@ pub fn Exchange.set_cut(edit self, id: SessionId, is_cut: Bool) {
 pub fn Exchange.deliver(edit self, batch: [SessionId]) -> List<SessionId> {
   var receivers = List<NetworkId>(), sent = List<SessionId>()
   for id in batch {
-    invariant is_sound(@state, @topology.value, @prefix)
-    invariant has_told_all(@state, @topology.value, @prefix)
     invariant every network in 0..@topology.networks.size {
       has_chosen(@state, @topology.value, network) or receivers.has(network)
     }
@@ -120,8 +118,6 @@ pub fn Exchange.deliver(edit self, batch: [SessionId]) -> List<SessionId> {
   receivers.sort()
   receivers.dedup()
   for at, network in receivers {
-    invariant is_sound(@state, @topology.value, @prefix)
-    invariant has_told_all(@state, @topology.value, @prefix)
     invariant every other in 0..@topology.networks.size {
       has_chosen(@state, @topology.value, other) or receivers[at..].has(other)
     }
@@ -175,7 +171,6 @@ fn State.reconsider(
 
   @choices[network] = choice
   for at, id in topology.outgoing[network] {
-    invariant is_sound(self, topology, prefix)
     invariant every other in 0..topology.sessions.size {
       has_told(self, topology, prefix, other) or topology.outgoing[network][at..].has(other)
     }

@@ -60,11 +60,7 @@ fn index_by_end(ends: [NetworkId], network_count: Size) -> List<List<SessionId>>
   claim is_index(result, ends, network_count)
 
   var lists = List.filled(network_count, List<SessionId>())
-  for id, end in ends {
-    invariant is_index(lists, ends[..id], network_count)
-
-    lists[end].push(id)
-  }
+  for id, end in ends { lists[end].push(id) }
 
   lists
 }

@@ -93,8 +93,10 @@ proof fn keeps_going(start: Run, first: Int, period: Int, steps: Int) {
   decreases steps
 
   if steps <= first + period {
+    // It got as far as the repeat, so it got this far.
     passes_through(start, steps, first + period)
   } else {
+    // Any later state is the same as the one a lap before it.
     keeps_going(start, first, period, steps - period)
     repeats_from(start, first, period, steps - period)
   }
