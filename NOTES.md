@@ -7,7 +7,8 @@
   messages in their order, and whose turn it is.
 - **May a queue grow forever?** Then a run could neither settle nor repeat. So a newer message
   replaces one that's still waiting on the same link, as it does in a router that paces its
-  updates. That leaves finitely many states, and every run has a verdict in the end.
+  updates. That leaves finitely many states, and every run has a verdict in the end. That may be
+  a very long way off, and there's no limit unless `--max-steps` sets one.
 - **What is a leak?** The spec doesn't say. Here it's a route that a network learned from a peer or
   a provider and announces to a peer or a provider (types 1 to 4 of RFC 7908).
 
@@ -20,3 +21,25 @@
 5. The clauses that the report names are the ones that acted on that route.
 6. Every leak in a settled network is reported, and nothing else is called a leak.
 7. A mistake in the file is refused with its line and column, and nothing is run.
+
+## Other rules
+- Networks that act in the same step do so in declaration order, and each sends to its neighbors in
+  declaration order. The order of the `link` lines doesn't matter.
+- A message that replaces a waiting one keeps its place in the queue, and is delivered even if it
+  says what the receiver already knows.
+- Prefixes are reported in the order that an `originate` or an event first names them. A prefix
+  never competes with a shorter or a longer one.
+- Steps are counted afresh after each event, and turns start again from the first network.
+- A cut link reaches each end as a withdrawal, which is delivered like any other message.
+- If a prefix doesn't settle, its remaining events are listed and not run. An event that would change
+  nothing, such as cutting a link twice, is a mistake in the file.
+- A leak is reported even if its receiver rejects it, but not if the receiver is already on its path.
+  A `to` link is never part of a leak.
+- Leaks are reported in a settled state or in a cycle, and not if they pass on the way there.
+- The reasons for a choice leave out paths that contain the network. `--trace` shows them.
+- With several verdicts, the exit code is the first of 3, 4, 1 and 0 that applies.
+- A repeat may not be noticed until about three times as many steps have run, so `--max-steps` can
+  give up on a run that has already repeated.
+- A number is from 0 to 4,294,967,295. A condition may nest 1,000 deep. A named policy can't `use`
+  another. No network may be called `self`, `customer`, `peer` or `provider`.
+- A file in which nothing is ever originated is refused.
