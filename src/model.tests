@@ -111,13 +111,17 @@ fn World.tidy(self, edit now: Snapshot) {
   }
 }
 
-fn World.step(self, edit now: Snapshot) {
-  batch = now.waiting.filter(link => match @order {
+// Returns the links whose messages the next step delivers.
+pub fn World.batch(self, now: Snapshot) -> List<(Int, Int)> {
+  now.waiting.filter(link => match @order {
     "queue" => link == now.waiting[0]
     "turns" => link.1 == @turns[now.turn]
     else => true
   })
+}
 
+fn World.step(self, edit now: Snapshot) {
+  batch = @batch(now)
   now.waiting.retain(link => not batch.has(link))
 
   for (from, to) in batch {

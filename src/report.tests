@@ -2,7 +2,8 @@
 import random
 import server/scenarios { run_command }
 import ./main
-import ./model { Advert, Effect, Rule, Snapshot, Test, World, judge }
+import ./model { Effect, Rule, Snapshot, Test, World }
+import ./model_report { cycle_text, names, settled_text }
 
 fn pick<T: Copy + Owned>(edit rng: random.Rng, choices: [T]) -> T {
   choices[rng.below(choices.size)]
@@ -119,92 +120,11 @@ fn random_event(edit rng: random.Rng, edit world: World) -> Text {
   if world.cut.has((a, b)) { "cut N{a} to N{b}" } else { "restore N{a} to N{b}" }
 }
 
-fn names(networks: [Int], separator: Str) -> Text { networks.map(it => "N{it}").join(separator) }
-
-fn shown(advert: Advert) -> Text {
-  details = [
-    if advert.preference != 100 { "preference {advert.preference}" } else { "" },
-    if advert.extra > 0 { "length {advert.path.size + advert.extra}" } else { "" },
-    if advert.is_marked { "tagged mark" } else { "" },
-  ].filter(detail => detail != "")
-  "[{names(advert.path, " ")}]" + if details.size > 0 { " ({details.join(", ")})" } else { "" }
-}
-
-fn quoted(title: Str, rules: [Rule]) -> Text {
-  rules.map(rule => "      {title}, line {rule.line}: {rule.source}\n").join("")
-}
-
-fn settled_text(world: World, now: Snapshot) -> Text {
-  var text = "", leaks = List<(Int, Int, Text)>()
-  for to in 0..world.size {
-    choice = now.chosen.get(to)
-    var reasons = "", others = ""
-    for from in 0..world.size {
-      (sent, is_sent, export_rules) = world.exported(now, from, to) else continue
-      if sent.path.has(to) { continue }
-
-      (offer, is_admitted, import_rules) = judge(world.imports[to], sent, from, none)
-      clauses = quoted("N{from} export", export_rules) + quoted("N{to} import", import_rules)
-      if not is_sent {
-        others += "    isn't offered {shown(sent)}\n{quoted("N{from} export", export_rules)}"
-        continue
-      }
-
-      if not is_admitted {
-        others += "    rejects {shown(offer)}\n{clauses}"
-      } else if choice == offer {
-        reasons = clauses
-      } else {
-        others += "    passes over {shown(offer)} {loss(offer, now.chosen[to])}\n{clauses}"
-      }
-
-      source = sent.path.get(1) else continue
-      (before, beyond) = (world.roles[(source, from)], world.roles[(to, from)])
-      if not [before, beyond].all(role => role == "peer" or role == "provider") { continue }
-
-      var leak =
-        "  Leak: N{from} passes a route from its {before} N{source} to its {beyond} N{to}\n"
-      leak += "    N{to} {if is_admitted { "admits" } else { "rejects" }} {shown(offer)}\n"
-      if export_rules.is_empty() { leak += "      N{from} export: no clause applies\n" }
-      leaks.push((from, to, leak + clauses + followers_text(now, to, from)))
-    }
-
-    text += match choice {
-      none => "  N{to} has no route\n"
-      some(advert) if advert.path.is_empty() => "  N{to} originates it\n"
-      some(advert) => "  N{to} chooses {shown(advert)}\n"
-    }
-
-    text += reasons + others
-  }
-
-  if leaks.is_empty() { text } else { "{text}\n{leaks.sorted().map(leak => leak.2).join("")}" }
-}
-
-fn loss(loser: Advert, winner: Advert) -> Text {
-  first = winner.path.first() else return "for its own route"
-  if winner.preference > loser.preference { return "for a higher preference" }
-  if winner.path.size + winner.extra < loser.path.size + loser.extra { return "for a shorter path" }
-  "in a tie, since N{first} is declared first"
-}
-
-fn followers_text(now: Snapshot, to: Int, from: Int) -> Text {
-  crossing = now.chosen.filter(
-    (network, advert) => "N{network} {names(advert.path, " ")}".contains("N{to} N{from}")
-  )
-  if crossing.is_empty() {
-    ""
-  } else {
-    "    it draws traffic from {names(crossing.keys().sorted(), ", ")}\n"
-  }
-}
-
-// Checks one random scenario, and returns its exit code. Of a cycle, it checks where it starts, how
-// long it is and who keeps changing.
-fn check_scenario(seed: Int) -> Int {
+// Checks the whole report on one random scenario, and returns it.
+fn check_scenario(seed: Int) -> Text {
   var rng = random.new(seed), lines = List<Text>()
   var world = random_world(edit rng, edit lines)
-  var now = Snapshot {}, expected = "", exit_code = 0, restless = List<Text>()
+  var now = Snapshot {}, expected = "", exit_code = 0
   for stage in 0..4 {
     if stage > 0 {
       event = random_event(edit rng, edit world)
@@ -224,31 +144,32 @@ fn check_scenario(seed: Int) -> Int {
 
     first = history.find(now) else panic("it has just been seen")
     expected += "\n::/0 oscillates: the whole state after step {first} comes back after step {steps}.\n"
-    for network in 0..world.size {
-      is_restless = history[first..].any(it => it.chosen.get(network) != now.chosen.get(network))
-      if is_restless { restless.push("  N{network} keeps changing its mind") }
-    }
-
+    expected += cycle_text(world, history, first)
     exit_code = 3
     break
   }
 
   result = run_command("-", input: lines.join("\n"))
-  report = result.stdout.cut('\n').1 else ""
   expect result.stderr == "" and Int(result.exit_code) == exit_code
-  expect expected == if exit_code == 3 { report.first_bytes(expected.size) } else { report }
-  expect report.lines().filter(line => line.contains("keeps changing")).join("\n")
-    == restless.join("\n")
-  exit_code
+  expect result.stdout.cut('\n').1 == expected
+  result.stdout
 }
 
 test "reports on random networks match the model's" with scenarios {
   set_time_limit(120s)
-  var exit_codes = List<Int>()
+  var reports = List<Text>()
   scenarios.run(main.main, autostart: false, () => {
-    for seed in 0..1500 { exit_codes.push(check_scenario(seed)) }
+    for seed in 0..1500 { reports.push(check_scenario(seed)) }
   })
 
-  // The sample has plenty of clean results, leaks and oscillations.
-  for code in [0, 1, 3] { expect exit_codes.count(it => it == code) >= 50 }
+  // The sample has plenty of clean results, leaks and oscillations, and of each order's cycles.
+  settled = reports.filter(it => not it.contains("oscillates"))
+  expect settled.count(it => it.contains("Leak")) >= 50
+  expect settled.count(it => not it.contains("Leak")) >= 50
+
+  cycles = reports.filter_map(it => it.cut_text("oscillates").1)
+  expect cycles.count(it => it.contains("Leak")) >= 50
+  for order in ["queue", "rounds", "turns"] {
+    expect reports.count(it => it.starts_with("Order: {order}") and it.contains("oscillates")) >= 10
+  }
 }

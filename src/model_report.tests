@@ -1,0 +1,190 @@
+// The report that the model expects. Like the model, it shares no code with the program.
+import ./model { Advert, Rule, Snapshot, World, judge }
+
+pub fn names(networks: [Int], separator: Str) -> Text {
+  networks.map(it => "N{it}").join(separator)
+}
+
+fn shown(advert: Advert) -> Text {
+  details = [
+    if advert.preference != 100 { "preference {advert.preference}" } else { "" },
+    if advert.extra > 0 { "length {advert.path.size + advert.extra}" } else { "" },
+    if advert.is_marked { "tagged mark" } else { "" },
+  ].filter(detail => detail != "")
+  "[{names(advert.path, " ")}]" + if details.size > 0 { " ({details.join(", ")})" } else { "" }
+}
+
+fn choice_text(choice: Advert?) -> Text {
+  match choice {
+    none => "has no route"
+    some(advert) if advert.path.is_empty() => "originates it"
+    some(advert) => "chooses {shown(advert)}"
+  }
+}
+
+fn quoted(title: Str, rules: [Rule]) -> Text {
+  rules.map(rule => "      {title}, line {rule.line}: {rule.source}\n").join("")
+}
+
+// The clauses that act on the route that `from` has for `to`.
+fn clauses_text(world: World, now: Snapshot, from: Int, to: Int) -> Text {
+  (sent, is_sent, export_rules) = world.exported(now, from, to) else panic("there's a route")
+  (_, _, import_rules) = judge(world.imports[to], sent, from, none)
+  quoted("N{from} export", export_rules)
+    + if is_sent { quoted("N{to} import", import_rules) } else { "" }
+}
+
+// Returns the heading and the details, if what `from` has said to `to` is a leak.
+fn leak_text(world: World, now: Snapshot, from: Int, to: Int) -> (Text, Text)? {
+  sent = try now.said.get((from, to))
+  source = try sent.path.get(1)
+  (before, beyond) = (world.roles[(source, from)], world.roles[(to, from)])
+  is_unpaid = [before, beyond].all(role => role == "peer" or role == "provider")
+  if sent.path.has(to) or not is_unpaid { return none }
+
+  (offer, is_admitted, _) = judge(world.imports[to], sent, from, none)
+  clauses = clauses_text(world, now, from, to)
+  var details = "    N{to} {if is_admitted { "admits" } else { "rejects" }} {shown(offer)}\n"
+  if not clauses.contains(" export, ") { details += "      N{from} export: no clause applies\n" }
+  (
+    "  Leak: N{from} passes a route from its {before} N{source} to its {beyond} N{to}\n",
+    details + clauses,
+  )
+}
+
+pub fn settled_text(world: World, now: Snapshot) -> Text {
+  var text = "", leaks = ""
+  for to in 0..world.size {
+    choice = now.chosen.get(to)
+    var reasons = "", others = ""
+    for from in 0..world.size {
+      (sent, is_sent, _) = world.exported(now, from, to) else continue
+      if sent.path.has(to) { continue }
+
+      (offer, is_admitted, _) = judge(world.imports[to], sent, from, none)
+      clauses = clauses_text(world, now, from, to)
+      if not is_sent {
+        others += "    isn't offered {shown(sent)}\n{clauses}"
+      } else if not is_admitted {
+        others += "    rejects {shown(offer)}\n{clauses}"
+      } else if choice == offer {
+        reasons = clauses
+      } else {
+        others += "    passes over {shown(offer)} {loss(offer, now.chosen[to])}\n{clauses}"
+      }
+    }
+
+    text += "  N{to} {choice_text(choice)}\n{reasons}{others}"
+  }
+
+  for (from, to) in world.roles.keys().sorted() {
+    (heading, details) = leak_text(world, now, from, to) else continue
+    leaks += heading + details + followers_text(now, to, from)
+  }
+
+  if leaks.is_empty() { text } else { "{text}\n{leaks}" }
+}
+
+fn loss(loser: Advert, winner: Advert) -> Text {
+  first = winner.path.first() else return "for its own route"
+  if winner.preference > loser.preference { return "for a higher preference" }
+  if winner.path.size + winner.extra < loser.path.size + loser.extra { return "for a shorter path" }
+  "in a tie, since N{first} is declared first"
+}
+
+fn followers_text(now: Snapshot, to: Int, from: Int) -> Text {
+  crossing = now.chosen.filter(
+    (network, advert) => "N{network} {names(advert.path, " ")}".contains("N{to} N{from}")
+  )
+  if crossing.is_empty() {
+    ""
+  } else {
+    "    it draws traffic from {names(crossing.keys().sorted(), ", ")}\n"
+  }
+}
+
+fn message_text(now: Snapshot, link: (Int, Int)) -> Text {
+  content = if now.said.get(link) is some(sent) { "announce {shown(sent)}" } else { "withdraw" }
+  "    N{link.0} -> N{link.1}: {content}"
+}
+
+fn refusal_text(world: World, now: Snapshot, link: (Int, Int)) -> Text {
+  sent = now.said.get(link) else return ""
+  if sent.path.has(link.1) { return ", dropped as a loop" }
+  (_, is_admitted, rules) = judge(world.imports[link.1], sent, link.0, none)
+  if is_admitted { "" } else { ", rejected by line {rules[rules.size - 1].line}" }
+}
+
+// The steps from `history[first]` to the end.
+pub fn steps_text(world: World, history: [Snapshot], first: Int) -> Text {
+  var text = ""
+  for step in first + 1..history.size {
+    (was, now) = (history[step - 1], history[step])
+    text += "  Step {step}\n"
+    for link in world.batch(was) {
+      text += "{message_text(was, link)}{refusal_text(world, was, link)}\n"
+    }
+
+    for network in 0..world.size {
+      choice = now.chosen.get(network)
+      if choice != was.chosen.get(network) { text += "    N{network} now {choice_text(choice)}\n" }
+    }
+  }
+
+  text
+}
+
+// Going backward round the cycle from `cycle[at]`, returns the state in which the link's message
+// was last read. If it never is, then that's the cycle's first state.
+fn last_reading(world: World, cycle: [Snapshot], at: Int, link: (Int, Int)) -> Snapshot {
+  (cycle[at..] + cycle[..at]).last_where(it => world.batch(it).has(link)) else cycle[0]
+}
+
+fn choices_in_cycle(world: World, cycle: [Snapshot], network: Int) -> Text {
+  var stops = Map<Text, Text>()
+  for at, now in cycle {
+    choice = now.chosen.get(network)
+    if stops.has(choice_text(choice)) { continue }
+
+    stops[choice_text(choice)] = if choice is some(advert) and advert.path.first() is some(from) {
+      clauses_text(world, last_reading(world, cycle, at, (from, network)), from, network)
+    } else {
+      ""
+    }
+  }
+
+  subject = if stops.size > 1 { "  it" } else { "N{network}" }
+  text = stops.map((choice, clauses) => "  {subject} {choice}\n{clauses}").join("")
+  if stops.size > 1 { "  N{network} keeps changing its mind\n{text}" } else { text }
+}
+
+// First come the leaks that have been read when the cycle starts, and then each new one as it's
+// read.
+fn leaks_in_cycle(world: World, cycle: [Snapshot]) -> Text {
+  var readings =
+    world.roles.keys().sorted().map(link => (link, last_reading(world, cycle, 0, link)))
+  for now in cycle { readings += world.batch(now).map(link => (link, now)) }
+
+  var leaks = Map<Text, Text>()
+  for (link, now) in readings {
+    (heading, details) = leak_text(world, now, link.0, link.1) else continue
+    if not leaks.has(heading) { leaks[heading] = details }
+  }
+
+  text = leaks.map((heading, details) => heading + details).join("")
+  if text.is_empty() { "" } else { "\n{text}" }
+}
+
+// The last state of `history` is the same as `history[first]`.
+pub fn cycle_text(world: World, history: [Snapshot], first: Int) -> Text {
+  last = history.size - 1
+  cycle = history[first..last]
+  var text = ""
+  for network in 0..world.size { text += choices_in_cycle(world, cycle, network) }
+
+  text += leaks_in_cycle(world, cycle)
+  text += "\n  Waiting after step {first}, and again after step {last}:\n"
+  for link in cycle[0].waiting { text += "{message_text(cycle[0], link)}\n" }
+
+  "{text}\n  The cycle:\n{steps_text(world, history, first)}"
+}
