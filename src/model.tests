@@ -13,7 +13,9 @@ pub type Test =
 pub type Effect = prefer(Int) | prepend | mark | unmark | accept | reject
 pub data Rule { test: Test, effect: Effect, line: Int, source: Text }
 
+// A network as one prefix sees it.
 pub data World {
+  prefix: Text,
   size: Int,
   order: Text,
   turns: List<Int>,
@@ -23,6 +25,9 @@ pub data World {
   origins: Set<Int>,
   cut: Set<(Int, Int)> = Set(),
 }
+
+pub type Change = link(Int, Int) | origin(Int, prefix: Text)
+pub data Event { change: Change, line: Int, source: Text }
 
 pub data Advert { path: List<Int>, extra: Int = 0, is_marked: Bool = false, preference: Int = 100 }
 
@@ -67,6 +72,16 @@ pub fn judge(
   }
 
   (advert, true, acted)
+}
+
+// Cuts a link that's up or restores one that's cut, and likewise for an origin.
+pub fn World.toggle(edit self, change: Change) {
+  match change {
+    :link(a, b) => for link in [(a, b), (b, a)] {
+      if not @cut.add(link) { @cut.swap_remove(link) }
+    }
+    :origin(network, _) => if not @origins.add(network) { @origins.swap_remove(network) }
+  }
 }
 
 pub fn World.exported(self, now: Snapshot, from: Int, to: Int) -> (Advert, Bool, List<Rule>)? {

@@ -1,5 +1,5 @@
 // The report that the model expects. Like the model, it shares no code with the program.
-import ./model { Advert, Rule, Snapshot, World, judge }
+import ./model { Advert, Event, Rule, Snapshot, World, judge }
 
 pub fn names(networks: [Int], separator: Str) -> Text {
   networks.map(it => "N{it}").join(separator)
@@ -52,7 +52,7 @@ fn leak_text(world: World, now: Snapshot, from: Int, to: Int) -> (Text, Text)? {
   )
 }
 
-pub fn settled_text(world: World, now: Snapshot) -> Text {
+fn settled_text(world: World, now: Snapshot) -> Text {
   var text = "", leaks = ""
   for to in 0..world.size {
     choice = now.chosen.get(to)
@@ -116,7 +116,7 @@ fn refusal_text(world: World, now: Snapshot, link: (Int, Int)) -> Text {
 }
 
 // The steps from `history[first]` to the end.
-pub fn steps_text(world: World, history: [Snapshot], first: Int) -> Text {
+fn steps_text(world: World, history: [Snapshot], first: Int) -> Text {
   var text = ""
   for step in first + 1..history.size {
     (was, now) = (history[step - 1], history[step])
@@ -176,7 +176,7 @@ fn leaks_in_cycle(world: World, cycle: [Snapshot]) -> Text {
 }
 
 // The last state of `history` is the same as `history[first]`.
-pub fn cycle_text(world: World, history: [Snapshot], first: Int) -> Text {
+fn cycle_text(world: World, history: [Snapshot], first: Int) -> Text {
   last = history.size - 1
   cycle = history[first..last]
   var text = ""
@@ -187,4 +187,62 @@ pub fn cycle_text(world: World, history: [Snapshot], first: Int) -> Text {
   for link in cycle[0].waiting { text += "{message_text(cycle[0], link)}\n" }
 
   "{text}\n  The cycle:\n{steps_text(world, history, first)}"
+}
+
+// Leaves the choices and the leaks' headings.
+fn without_reasons(text: Str) -> Text {
+  lines = text.cut_text("\n  Waiting after").0.lines().filter(line => {
+    not line.starts_with("    ") or (line.starts_with("    it ") and not line.contains("traffic"))
+  })
+
+  lines.map(line => "{line}\n").join("")
+}
+
+pub data Options { is_brief: Bool, is_traced: Bool }
+
+// Returns the part of the report that's about this world's prefix, and the most steps that it took
+// to settle or to repeat.
+pub fn prefix_report(take world: World, events: [Event], options: Options) -> (Text, Int) {
+  var now = Snapshot {}, text = "", most_steps = 0
+  for stage in 0..=events.size {
+    if events.get(stage - 1) is some(event) {
+      if event.change is :origin(_, prefix) and prefix != world.prefix { continue }
+      if not now.waiting.is_empty() {
+        text += "\nNot reached, since it hasn't settled: {event.source} (line {event.line})\n"
+        continue
+      }
+
+      text += "\nThen {event.source} (line {event.line})\n"
+      world.toggle(event.change)
+    }
+
+    for network in 0..world.size { world.think(edit now, network) }
+    history = world.history(now)
+    now = history[history.size - 1]
+    text += stage_text(world, history, options)
+    most_steps = max(most_steps, history.size - 1)
+  }
+
+  (text, most_steps)
+}
+
+fn stage_text(world: World, history: [Snapshot], options: Options) -> Text {
+  last = history.size - 1
+  first = history.find(history[last]) else panic("it's in the list")
+  (verdict, details) = if history[last].waiting.is_empty() {
+    ("settles after {last.with_noun("step", "steps")}", settled_text(world, history[last]))
+  } else {
+    (
+      "oscillates: the whole state after step {first} comes back after step {last}",
+      cycle_text(world, history, first),
+    )
+  }
+
+  var text = ""
+  if options.is_traced and first > 0 {
+    text += "\n{world.prefix}, step by step:\n{steps_text(world, history[..first + 1], 0)}"
+  }
+
+  text += "\n{world.prefix} {verdict}.\n"
+  text + if options.is_brief { without_reasons(details) } else { details }
 }

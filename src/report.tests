@@ -2,8 +2,8 @@
 import random
 import server/scenarios { run_command }
 import ./main
-import ./model { Effect, Rule, Snapshot, Test, World }
-import ./model_report { cycle_text, names, settled_text }
+import ./model { Effect, Rule, Test, World }
+import ./model_report { Options, names, prefix_report }
 
 fn pick<T: Copy + Owned>(edit rng: random.Rng, choices: [T]) -> T {
   choices[rng.below(choices.size)]
@@ -74,7 +74,16 @@ fn random_world(edit rng: random.Rng, edit lines: List<Text>) -> World {
   lines.push(if order == "turns" { "order turns {names(turns, ", ")}" } else { "order {order}" })
 
   origins = Set.of([0, pick(edit rng, [0, 0, 0, size - 1])])
-  var world = World { size, order, turns, roles: Map(), imports: [], exports: [], origins }
+  var world = World {
+    prefix: "::/0",
+    size,
+    order,
+    turns,
+    roles: Map(),
+    imports: [],
+    exports: [],
+    origins,
+  }
 
   // Random policies seldom oscillate, so half of the worlds have a ring of networks that each favor
   // the next.
@@ -104,54 +113,63 @@ fn random_world(edit rng: random.Rng, edit lines: List<Text>) -> World {
   world
 }
 
-// Changes the world at random, and returns the event that says so.
-fn random_event(edit rng: random.Rng, edit world: World) -> Text {
-  (a, b) = (rng.below(world.size), rng.below(world.size))
-  if not world.roles.has((a, b)) {
-    if world.origins.add(a) { return "originate ::/0 at N{a}" }
-    world.origins.swap_remove(a)
-    return "withdraw ::/0 at N{a}"
+// Returns the worlds of the file's prefixes, in the order that it names them, and its events. Only
+// an event can originate the second prefix.
+fn random_scenario(
+  edit rng: random.Rng,
+  edit lines: List<Text>,
+) -> (List<World>, List<model.Event>) {
+  first = random_world(edit rng, edit lines)
+  worlds: List<World> = [first, World { ..first, prefix: "10.1.0.0/16", origins: Set() }]
+  var changed = copy worlds, events = List<model.Event>()
+  for _ in 0..4 {
+    (a, b) = (rng.below(first.size), rng.below(first.size))
+    var change: model.Change = :link(a, b), source = ""
+    if first.roles.has((a, b)) {
+      source = "{if changed[0].cut.has((a, b)) { "restore" } else { "cut" }} N{a} to N{b}"
+      changed[0].toggle(change)
+    } else {
+      edit world = changed[rng.below(2)]
+      change = :origin(a, world.prefix)
+      source =
+        "{if world.origins.has(a) { "withdraw" } else { "originate" }} {world.prefix} at N{a}"
+      world.toggle(change)
+    }
+
+    lines.push("then {source}")
+    events.push(model.Event { change, line: lines.size, source })
   }
 
-  for link in [(a, b), (b, a)] {
-    if not world.cut.add(link) { world.cut.swap_remove(link) }
-  }
-
-  if world.cut.has((a, b)) { "cut N{a} to N{b}" } else { "restore N{a} to N{b}" }
+  (worlds.filter(world => lines.any(line => line.contains("originate {world.prefix}"))), events)
 }
 
 // Checks the whole report on one random scenario, and returns it.
-fn check_scenario(seed: Int) -> Text {
+fn check_scenario(seed: Int, options: Options) -> Text {
   var rng = random.new(seed), lines = List<Text>()
-  var world = random_world(edit rng, edit lines)
-  var now = Snapshot {}, expected = "", exit_code = 0
-  for stage in 0..4 {
-    if stage > 0 {
-      event = random_event(edit rng, edit world)
-      lines.push("then {event}")
-      expected += "\nThen {event} (line {lines.size})\n"
-    }
+  (worlds, events) = random_scenario(edit rng, edit lines)
+  parts = worlds.map(world => prefix_report(world, events, options))
+  expected = parts.map(part => part.0).join("")
+  exit_code = if expected.contains("oscillates") { 3 } else { Int(expected.contains("Leak")) }
 
-    for network in 0..world.size { world.think(edit now, network) }
-    history = world.history(now)
-    steps = history.size - 1
-    now = history[steps]
-    if now.waiting.is_empty() {
-      expected += "\n::/0 settles after {steps.with_noun("step", "steps")}.\n{settled_text(world, now)}"
-      exit_code = Int(expected.contains("Leak"))
-      continue
-    }
+  var arguments = "-"
+  if options.is_brief { arguments += " --brief" }
+  if options.is_traced { arguments += " --trace" }
 
-    first = history.find(now) else panic("it has just been seen")
-    expected += "\n::/0 oscillates: the whole state after step {first} comes back after step {steps}.\n"
-    expected += cycle_text(world, history, first)
-    exit_code = 3
-    break
-  }
-
-  result = run_command("-", input: lines.join("\n"))
+  input = lines.join("\n")
+  result = run_command(arguments, input: input)
   expect result.stderr == "" and Int(result.exit_code) == exit_code
   expect result.stdout.cut('\n').1 == expected
+
+  // A limit changes nothing if it's enough, and no verdict is given before it's true.
+  needed = parts.map(part => part.1).max() else panic("there's a prefix")
+  enough = if exit_code == 3 { 3 * needed } else { needed }
+  expect run_command("{arguments} --max-steps {enough}", input: input) == result
+  if needed > 0 {
+    hurried = run_command("{arguments} --max-steps {needed - 1}", input: input)
+    expect hurried.stdout.contains("is undecided: after {needed - 1} step")
+    expect hurried.exit_code == if hurried.stdout.contains("oscillates") { 3 } else { 4 }
+  }
+
   result.stdout
 }
 
@@ -159,7 +177,9 @@ test "reports on random networks match the model's" with scenarios {
   set_time_limit(120s)
   var reports = List<Text>()
   scenarios.run(main.main, autostart: false, () => {
-    for seed in 0..1500 { reports.push(check_scenario(seed)) }
+    for seed in 0..1500 {
+      reports.push(check_scenario(seed, Options { is_brief: false, is_traced: false }))
+    }
   })
 
   // The sample has plenty of clean results, leaks and oscillations, and of each order's cycles.
@@ -172,4 +192,10 @@ test "reports on random networks match the model's" with scenarios {
   for order in ["queue", "rounds", "turns"] {
     expect reports.count(it => it.starts_with("Order: {order}") and it.contains("oscillates")) >= 10
   }
+}
+
+// `stet test --for` gives this one new seeds.
+test "reports match the model's with any options" (seed: Int, options: Options) with scenarios {
+  set_time_limit(120s)
+  scenarios.run(main.main, autostart: false, () => { _ = check_scenario(seed, options) })
 }
