@@ -3,15 +3,24 @@
 
 pub type Test =
   | always
+  | own
   | from(Int)
   | to(Int)
+  | from_role(Text)
+  | to_role(Text)
   | through(Int)
   | exactly(List<Int>)
-  | longer_than(Int)
-  | marked
+  | second_is(Int)
+  | length_in(List<Int>)
+  | preference_above(Int)
+  | prefix_is(Text)
+  | marked(Text)
+  | opposite(Test)
+  | both(Test, Test)
+  | either(Test, Test)
 
-pub type Effect = prefer(Int) | prepend | mark | unmark | accept | reject
-pub data Rule { test: Test, effect: Effect, line: Int, source: Text }
+pub type Effect = prefer(Int) | prepend(Int) | mark(Text) | unmark(Text) | accept | reject
+pub data Rule { test: Test, effects: List<Effect>, line: Int, source: Text }
 
 // A network as one prefix sees it.
 pub data World {
@@ -29,7 +38,7 @@ pub data World {
 pub type Change = link(Int, Int) | origin(Int, prefix: Text)
 pub data Event { change: Change, line: Int, source: Text }
 
-pub data Advert { path: List<Int>, extra: Int = 0, is_marked: Bool = false, preference: Int = 100 }
+pub data Advert { path: List<Int>, extra: Int = 0, marks: Set<Text> = Set(), preference: Int = 100 }
 
 pub data Snapshot {
   chosen: Map<Int, Advert> = Map(),  // an origin's path is empty
@@ -39,39 +48,59 @@ pub data Snapshot {
   turn: Int = 0,
 }
 
-// Returns the route, whether it was accepted, and the rules that acted.
-pub fn judge(
-  rules: [Rule],
+fn World.passes(self, test: Test, advert: Advert, judge: Int, from: Int?, to: Int?) -> Bool {
+  match test {
+    :always => true
+    :own => advert.path == [judge]
+    :from(network) => from == network
+    :to(network) => to == network
+    :from_role(role) => from is some(network) and @roles[(network, judge)] == role
+    :to_role(role) => to is some(network) and @roles[(network, judge)] == role
+    :through(network) => advert.path.has(network)
+    :exactly(path) => advert.path == path
+    :second_is(network) => advert.path.get(1) == network
+    :length_in(lengths) => lengths.has(advert.path.size + advert.extra)
+    :preference_above(limit) => advert.preference > limit
+    :prefix_is(prefix) => @prefix == prefix
+    :marked(mark) => advert.marks.has(mark)
+    :opposite(a) => not @passes(a, advert, judge, from, to)
+    :both(a, b) => @passes(a, advert, judge, from, to) and @passes(b, advert, judge, from, to)
+    :either(a, b) => @passes(a, advert, judge, from, to) or @passes(b, advert, judge, from, to)
+  }
+}
+
+// Runs the network's export rules if there's a `to`, and otherwise its import rules. Returns the
+// route, whether it was accepted, and the rules that acted.
+fn World.judge(
+  self,
+  network: Int,
   take advert: Advert,
   from: Int?,
   to: Int?,
 ) -> (Advert, Bool, List<Rule>) {
   var acted = List<Rule>()
+  rules = if to is none { @imports[network] } else { @exports[network] }
   for rule in rules {
-    applies = match rule.test {
-      :always => true
-      :from(network) => from == network
-      :to(network) => to == network
-      :through(network) => advert.path.has(network)
-      :exactly(path) => advert.path == path
-      :longer_than(limit) => advert.path.size + advert.extra > limit
-      :marked => advert.is_marked
-    }
-
-    if not applies { continue }
+    if not @passes(rule.test, advert, network, from, to) { continue }
 
     acted.push(rule)
-    match rule.effect {
-      :prefer(preference) => advert.preference = preference
-      :prepend => advert.extra += 1
-      :mark => advert.is_marked = true
-      :unmark => advert.is_marked = false
-      :accept => return (advert, true, acted)
-      :reject => return (advert, false, acted)
+    for effect in rule.effects {
+      match effect {
+        :prefer(preference) => advert.preference = preference
+        :prepend(hops) => advert.extra += hops
+        :mark(mark) => advert.marks.extend([mark])
+        :unmark(mark) => advert.marks.retain(other => other != mark)
+        :accept => return (advert, true, acted)
+        :reject => return (advert, false, acted)
+      }
     }
   }
 
   (advert, true, acted)
+}
+
+pub fn World.imported(self, advert: Advert, from: Int, to: Int) -> (Advert, Bool, List<Rule>) {
+  @judge(to, advert, from, none)
 }
 
 // Cuts a link that's up or restores one that's cut, and likewise for an origin.
@@ -88,7 +117,7 @@ pub fn World.exported(self, now: Snapshot, from: Int, to: Int) -> (Advert, Bool,
   if not @roles.has((from, to)) or @cut.has((from, to)) { return none }
   own = try now.chosen.get(from)
   (advert, is_sent, acted) =
-    judge(@exports[from], Advert { ..own, path: [from] + own.path }, own.path.first(), to)
+    @judge(from, Advert { ..own, path: [from] + own.path }, own.path.first(), to)
   (Advert { ..advert, preference: 100 }, is_sent, acted)
 }
 
@@ -142,7 +171,7 @@ fn World.step(self, edit now: Snapshot) {
   for (from, to) in batch {
     now.kept.swap_remove((from, to))
     message = now.said.get((from, to)) else continue
-    (advert, is_admitted, _) = judge(@imports[to], message, from, none)
+    (advert, is_admitted, _) = @imported(message, from, to)
     if is_admitted and not message.path.has(to) { now.kept[(from, to)] = advert }
   }
 

@@ -1,5 +1,5 @@
 // The report that the model expects. Like the model, it shares no code with the program.
-import ./model { Advert, Event, Rule, Snapshot, World, judge }
+import ./model { Advert, Event, Rule, Snapshot, World }
 
 pub fn names(networks: [Int], separator: Str) -> Text {
   networks.map(it => "N{it}").join(separator)
@@ -9,7 +9,7 @@ fn shown(advert: Advert) -> Text {
   details = [
     if advert.preference != 100 { "preference {advert.preference}" } else { "" },
     if advert.extra > 0 { "length {advert.path.size + advert.extra}" } else { "" },
-    if advert.is_marked { "tagged mark" } else { "" },
+    if advert.marks.size > 0 { "tagged {advert.marks.keys().sorted().join(" ")}" } else { "" },
   ].filter(detail => detail != "")
   "[{names(advert.path, " ")}]" + if details.size > 0 { " ({details.join(", ")})" } else { "" }
 }
@@ -29,7 +29,7 @@ fn quoted(title: Str, rules: [Rule]) -> Text {
 // The clauses that act on the route that `from` has for `to`.
 fn clauses_text(world: World, now: Snapshot, from: Int, to: Int) -> Text {
   (sent, is_sent, export_rules) = world.exported(now, from, to) else panic("there's a route")
-  (_, _, import_rules) = judge(world.imports[to], sent, from, none)
+  (_, _, import_rules) = world.imported(sent, from, to)
   quoted("N{from} export", export_rules)
     + if is_sent { quoted("N{to} import", import_rules) } else { "" }
 }
@@ -42,7 +42,7 @@ fn leak_text(world: World, now: Snapshot, from: Int, to: Int) -> (Text, Text)? {
   is_unpaid = [before, beyond].all(role => role == "peer" or role == "provider")
   if sent.path.has(to) or not is_unpaid { return none }
 
-  (offer, is_admitted, _) = judge(world.imports[to], sent, from, none)
+  (offer, is_admitted, _) = world.imported(sent, from, to)
   clauses = clauses_text(world, now, from, to)
   var details = "    N{to} {if is_admitted { "admits" } else { "rejects" }} {shown(offer)}\n"
   if not clauses.contains(" export, ") { details += "      N{from} export: no clause applies\n" }
@@ -61,7 +61,7 @@ fn settled_text(world: World, now: Snapshot) -> Text {
       (sent, is_sent, _) = world.exported(now, from, to) else continue
       if sent.path.has(to) { continue }
 
-      (offer, is_admitted, _) = judge(world.imports[to], sent, from, none)
+      (offer, is_admitted, _) = world.imported(sent, from, to)
       clauses = clauses_text(world, now, from, to)
       if not is_sent {
         others += "    isn't offered {shown(sent)}\n{clauses}"
@@ -111,7 +111,7 @@ fn message_text(now: Snapshot, link: (Int, Int)) -> Text {
 fn refusal_text(world: World, now: Snapshot, link: (Int, Int)) -> Text {
   sent = now.said.get(link) else return ""
   if sent.path.has(link.1) { return ", dropped as a loop" }
-  (_, is_admitted, rules) = judge(world.imports[link.1], sent, link.0, none)
+  (_, is_admitted, rules) = world.imported(sent, link.0, link.1)
   if is_admitted { "" } else { ", rejected by line {rules[rules.size - 1].line}" }
 }
 

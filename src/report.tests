@@ -9,46 +9,85 @@ fn pick<T: Copy + Owned>(edit rng: random.Rng, choices: [T]) -> T {
   choices[rng.below(choices.size)]
 }
 
-// Adds a random program to the file's lines.
+fn random_test(edit rng: random.Rng, size: Int, is_import: Bool) -> (Test, Text) {
+  other = rng.below(size)
+  role: Text = pick(edit rng, ["customer", "peer", "provider"])
+  mark: Text = pick(edit rng, ["red", "blue"])
+  var tests: List<(Test, Text)> = [
+    (:from(other), "from N{other}"),
+    (:from_role(role), "from {role}"),
+    (:through(other), "path has N{other}"),
+    (:second_is(other), "path is [? N{other} *]"),
+    (:opposite(:length_in([1, 2])), "length > 2"),
+    (:length_in([1]), "length <= 1"),
+    (:length_in([2]), "length == 2"),
+    (:preference_above(100), "preference > 100"),
+    (:prefix_is("10.1.0.0/16"), "prefix within 10.0.0.0/8"),
+    (:prefix_is("::/0"), "prefix is ::/0"),
+    (:marked(mark), "tagged {mark}"),
+  ]
+
+  if not is_import {
+    tests += [(:own, "from self"), (:to(other), "to N{other}"), (:to_role(role), "to {role}")]
+  }
+
+  pick(edit rng, tests)
+}
+
+// Returns a test, and the start of a clause that has it.
+fn random_condition(edit rng: random.Rng, size: Int, is_import: Bool) -> (Test, Text) {
+  (a, a_text) = random_test(edit rng, size, is_import)
+  (b, b_text) = random_test(edit rng, size, is_import)
+  (c, c_text) = random_test(edit rng, size, is_import)
+  match rng.below(8) {
+    0 => (:always, "")
+    1 => (:both(a, b), "if {a_text} and {b_text} then ")
+    2 => (:either(a, :both(:opposite(b), c)), "if {a_text} or not {b_text} and {c_text} then ")
+    3 => (:opposite(:either(a, b)), "if not ({a_text} or {b_text}) then ")
+    else => (a, "if {a_text} then ")
+  }
+}
+
+// Adds a random clause to the file's lines.
+fn random_rule(edit rng: random.Rng, size: Int, is_import: Bool, edit lines: List<Text>) -> Rule {
+  mark: Text = pick(edit rng, ["red", "blue"])
+  var changes: List<(Effect, Text)> = [(:mark(mark), "tag {mark}"), (:unmark(mark), "untag {mark}")]
+  changes += if is_import {
+    [50, 150, 200, 250].map(n => (Effect.prefer(n), "prefer {n}"))
+  } else {
+    [1, 2].map(n => (Effect.prepend(n), "prepend {n}"))
+  }
+
+  endings: List<(Effect, Text)> = [(:accept, "accept"), (:reject, "reject")]
+  var actions = List<(Effect, Text)>()
+  if rng.below(3) == 0 { actions.push(pick(edit rng, changes)) }
+  actions.push(pick(edit rng, changes + endings))
+
+  (test, condition) = random_condition(edit rng, size, is_import)
+  source = condition + actions.map(action => action.1).join(", ")
+  lines.push(source)
+  Rule { test, effects: actions.map(action => action.0), line: lines.size, source }
+}
+
+// Adds a random program to the file's lines. It may use the named policy, whose rules are `common`.
 fn random_rules(
   edit rng: random.Rng,
   size: Int,
   is_import: Bool,
+  common: [Rule],
   favorite: Int?,
   edit lines: List<Text>,
 ) -> List<Rule> {
   var rules = List<Rule>()
-  lines.push(if is_import { "import \{" } else { "export \{" })
+  keyword: Str = if is_import { "import" } else { "export" }
+  lines.push("{keyword} \{")
   for _ in 0..rng.below(if is_import { 4 } else { 3 }) {
-    other = rng.below(size)
-    tests: List<(Test, Text)> = [
-      (:always, ""),
-      (:from(other), "if from N{other} then "),
-      (:through(other), "if path has N{other} then "),
-      (:longer_than(2), "if length > 2 then "),
-      (:marked, "if tagged mark then "),
-      if is_import {
-        (:longer_than(1), "if length > 1 then ")
-      } else {
-        (:to(other), "if to N{other} then ")
-      },
-    ]
-    effects: List<(Effect, Text)> = [
-      (:mark, "tag mark"),
-      (:unmark, "untag mark"),
-      (:accept, "accept"),
-      (:reject, "reject"),
-    ]
-    extra: List<(Effect, Text)> = if is_import {
-      [50, 150, 200, 250].map(n => (Effect.prefer(n), "prefer {n}"))
+    if rng.below(6) == 0 {
+      lines.push("use common-{keyword}")
+      rules.extend(common)
     } else {
-      [(:prepend, "prepend 1")]
+      rules.push(random_rule(edit rng, size, is_import, edit lines))
     }
-
-    (test, condition) = pick(edit rng, tests)
-    (effect, action) = pick(edit rng, effects + extra)
-    lines.push(condition + action)
-    rules.push(Rule { test, effect, line: lines.size, source: condition + action })
   }
 
   if favorite is some(network) {
@@ -56,7 +95,7 @@ fn random_rules(
     lines.push(source)
     rules.push(Rule {
       test: :exactly([network, 0]),
-      effect: :prefer(300),
+      effects: [:prefer(300)],
       line: lines.size,
       source,
     })
@@ -85,14 +124,20 @@ fn random_world(edit rng: random.Rng, edit lines: List<Text>) -> World {
     origins,
   }
 
+  lines.push("policy common-import \{")
+  common_import = List.filled_by(2, _ => random_rule(edit rng, size, true, edit lines))
+  lines.push("}; policy common-export \{")
+  common_export = List.filled_by(2, _ => random_rule(edit rng, size, false, edit lines))
+  lines.push("}")
+
   // Random policies seldom oscillate, so half of the worlds have a ring of networks that each favor
   // the next.
   has_ring = rng.below(2) == 0
   for network in 0..size {
     favorite: Int? = if has_ring { network % (size - 1) + 1 } else { none }
     lines.push("network N{network} \{ {if origins.has(network) { "originate ::/0" } else { "" }}")
-    world.imports.push(random_rules(edit rng, size, true, favorite, edit lines))
-    world.exports.push(random_rules(edit rng, size, false, none, edit lines))
+    world.imports.push(random_rules(edit rng, size, true, common_import, favorite, edit lines))
+    world.exports.push(random_rules(edit rng, size, false, common_export, none, edit lines))
     lines.push("}")
 
     for other in 0..network {
