@@ -18,6 +18,10 @@ pub fn import_ruling(
 ) -> Ruling? {
   claim (result is none) == route.path.has(session.to)
   claim if result is some(ruling) { ruling.route.path == route.path }
+  claim if result is some(ruling) {
+    context = Context { prefix, from: session.sender(), to: none }
+    ruling == policy.run(receiver.import_program, context, route)
+  }
 
   if route.path.has(session.to) { return none }
   policy.run(receiver.import_program, Context { prefix, from: session.sender(), to: none }, route)
@@ -111,6 +115,18 @@ pub fn export_ruling(
 ) -> Ruling? {
   claim (result is none) == (choice is :no_route)
 
+  // It's the sender's own export program that rules, on the route that the sender has chosen.
+  claim if choice is :own {
+    context = Context { prefix, from: none, to: session.receiver() }
+    result == policy.run(sender.export_program, context, Route { path: [session.from] })
+  }
+
+  claim if choice is :learned(offer) {
+    context = Context { prefix, from: offer.from, to: session.receiver() }
+    route = Route { ..offer.route, path: [session.from] + offer.route.path }
+    result == policy.run(sender.export_program, context, route)
+  }
+
   context = Context { prefix, from: none, to: session.receiver() }
   match choice {
     :no_route => none
@@ -130,6 +146,15 @@ pub fn announce(sender: Network, prefix: addr.Net, session: Session, choice: Cho
       :own => route.path == [session.from]
       :learned(offer) => route.path == [session.from] + offer.route.path
     }
+  }
+
+  // There's a message exactly when the export program accepts the route. It's the route as that
+  // program left it, apart from the preference.
+  claim match export_ruling(sender, prefix, session, choice) {
+    some(verdict) if verdict.is_accepted => result is some(route)
+      and route.padding == verdict.route.padding
+      and route.tags == verdict.route.tags
+    else => result is none
   }
 
   ruling = try export_ruling(sender, prefix, session, choice)

@@ -19,8 +19,20 @@ pub fn Session.reversed(self) -> Session {
   Session { from: @to, to: @from, sender_role: opposite(@sender_role) }
 }
 
-pub fn Session.sender(self) -> Neighbor { Neighbor { id: @from, role: @sender_role } }
-pub fn Session.receiver(self) -> Neighbor { Neighbor { id: @to, role: opposite(@sender_role) } }
+pub fn Session.sender(self) -> Neighbor {
+  claim result.id == @from and result.role == @sender_role
+
+  Neighbor { id: @from, role: @sender_role }
+}
+
+pub fn Session.receiver(self) -> Neighbor {
+  claim result.id == @to
+  claim (result.role == :provider) == (@sender_role == :customer)
+  claim (result.role == :customer) == (@sender_role == :provider)
+  claim (result.role == :peer) == (@sender_role == :peer)
+
+  Neighbor { id: @to, role: opposite(@sender_role) }
+}
 
 pub type Topology {
   pub readonly networks: List<Network>,
