@@ -55,12 +55,24 @@ pub fn run(program: Program, context: Context, take route: Route) -> Ruling {
   // No policy can forge a path, or hide a network that's on it.
   claim result.route.path == (old route).path
 
+  // The ruling names the clauses that acted, all of them and in order.
+  spec trail = follow(program, context, old route)
+  claim result.clauses == trail.clauses and result.route == trail.route
+  claim result.is_accepted == (trail.ending != :reject)
+
+  spec start = route
   var ruling = Ruling { is_accepted: true, route, clauses: [] }
-  for clause in program {
-    if not holds(clause.condition, context, ruling.route) { continue }
+  for at, clause in program {
+    spec done = follow(program[..at], context, start)
+
+    invariant done.route == ruling.route and done.clauses == ruling.clauses
+    invariant done.ending == :go_on and ruling.is_accepted
+
+    prove program[..at + 1][..at] == program[..at]
+    if not clause.value.act(context, edit ruling.route) { continue }
 
     ruling.clauses.push(clause)
-    for action in clause.actions { apply(action, edit ruling.route) }
+    proof nothing_follows_an_ending(program, context, start, at + 1)
     match clause.ending {
       :go_on => {}
       :accept => break
@@ -69,6 +81,16 @@ pub fn run(program: Program, context: Context, take route: Route) -> Ruling {
   }
 
   ruling
+}
+
+// Takes the clause's actions if its condition holds, and returns whether it did.
+fn Clause.act(self, context: Context, edit route: Route) -> Bool {
+  claim result == holds(@condition, context, old route)
+  claim result or route == old route
+
+  if not holds(@condition, context, route) { return false }
+  for action in @actions { apply(action, edit route) }
+  true
 }
 
 fn apply(action: Action, edit route: Route) {
@@ -113,4 +135,53 @@ fn Comparison.holds(self, left: Int, right: Int) -> Bool {
     :at_least => left >= right
     :above => left > right
   }
+}
+
+// Returns the route as the clause leaves it, or none if the clause doesn't act on it.
+fn acted_on(clause: Clause, context: Context, take route: Route) -> Route? {
+  if clause.act(context, edit route) { route } else { none }
+}
+
+// The clauses that have acted so far, the route as they left it, and how the last one ended.
+pub spec data Trail { clauses: List<Frozen<Clause>>, route: Route, ending: Ending }
+
+// A clause acts if its condition holds of the route as the earlier clauses left it, unless one of
+// those accepted or rejected it.
+pub spec fn follow(program: [Frozen<Clause>], context: Context, route: Route) -> Trail {
+  clause = program.last() else return Trail { clauses: [], route, ending: :go_on }
+  earlier = follow(program[..program.size - 1], context, route)
+  if earlier.ending != :go_on { return earlier }
+
+  changed = acted_on(clause.value, context, earlier.route) else return earlier
+  Trail { clauses: earlier.clauses + [clause], route: changed, ending: clause.ending }
+}
+
+proof fn nothing_follows_an_ending(
+  program: [Frozen<Clause>],
+  context: Context,
+  route: Route,
+  count: Int,
+) {
+  require 0 <= count <= program.size
+
+  spec trail = follow(program[..count], context, route)
+  claim if trail.ending != :go_on { follow(program, context, route) == trail }
+}
+
+// An engineer who's shown these clauses has the whole explanation. They're all from the program,
+// and with the rest deleted, each would still act and the route would end up the same.
+pub proof fn named_clauses_explain_the_ruling(
+  program: [Frozen<Clause>],
+  context: Context,
+  route: Route,
+) {
+  spec trail = follow(program, context, route)
+  claim every clause in trail.clauses { program.has(clause) }
+  claim follow(trail.clauses, context, route) == trail
+}
+
+// A rejection can always be blamed on the last clause that's named.
+pub proof fn the_last_clause_decides(program: [Frozen<Clause>], context: Context, route: Route) {
+  spec trail = follow(program, context, route)
+  claim trail.ending == (trail.clauses.last()?.ending else :go_on)
 }
