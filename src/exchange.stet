@@ -28,6 +28,7 @@ pub type Exchange {
   claim is_sound(@state, @topology.value, @prefix)
   claim every network in 0..@topology.networks.size { has_chosen(@state, @topology.value, network) }
   claim has_told_all(@state, @topology.value, @prefix)
+  claim every method { @topology == old @topology and @prefix == old @prefix }
 
 // What holds even in the middle of a step. No offer contains its receiver, and an offer is only out
 // of date while a message is waiting to replace it.
@@ -66,6 +67,9 @@ pub spec fn has_told_all(state: State, topology: Topology, prefix: addr.Net) -> 
 
 // Starts with no origin, so nobody has a route.
 pub fn Exchange.new(take topology: Frozen<Topology>, prefix: addr.Net) -> Exchange {
+  claim result.topology == old topology and result.prefix == prefix and result.is_settled()
+  claim not result.state.is_origin.has(true) and not result.state.is_cut.has(true)
+
   state = State {
     waiting_count: 0,
     is_origin: List.filled(topology.networks.size, false),
@@ -79,7 +83,11 @@ pub fn Exchange.new(take topology: Frozen<Topology>, prefix: addr.Net) -> Exchan
   Exchange { state, prefix, topology }
 }
 
-pub fn Exchange.is_settled(self) -> Bool { @state.waiting_count == 0 }
+pub fn Exchange.is_settled(self) -> Bool {
+  claim result == not @state.is_waiting.has(true)
+
+  @state.waiting_count == 0
+}
 
 // Returns the sessions that have a message waiting.
 pub fn Exchange.waiting(self) -> List<SessionId> {
@@ -92,6 +100,9 @@ pub fn Exchange.waiting(self) -> List<SessionId> {
 }
 
 pub fn Exchange.set_origin(edit self, network: NetworkId, is_origin: Bool) {
+  claim @state.is_origin == (old @state.is_origin).with_item_at(network, is_origin)
+  claim @state.is_cut == old @state.is_cut
+
   var sent = List<SessionId>()
   @state.is_origin[network] = is_origin
   @state.reconsider(@topology.value, @prefix, network, edit sent)
@@ -99,6 +110,9 @@ pub fn Exchange.set_origin(edit self, network: NetworkId, is_origin: Bool) {
 
 // A cut reaches the receiver as a withdrawal, which waits its turn like any other message.
 pub fn Exchange.set_cut(edit self, id: SessionId, is_cut: Bool) {
+  claim @state.is_cut == (old @state.is_cut).with_item_at(id, is_cut)
+  claim @state.is_origin == old @state.is_origin
+
   @state.is_cut[id] = is_cut
   _ = @state.speak(@topology.value, @prefix, id)
 }

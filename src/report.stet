@@ -57,6 +57,20 @@ fn run_prefix(scenario: Scenario, take exchange: Exchange, settings: Settings) -
 }
 
 fn apply(change: Change, edit exchange: Exchange) {
+  // A link is cut or restored in both directions, and an event changes no other link or origin.
+  spec was = old exchange.state
+  claim if change is :origin(network, _, is_origin) {
+    exchange.state.is_origin == was.is_origin.with_item_at(network, is_origin)
+      and exchange.state.is_cut == was.is_cut
+  }
+
+  claim if change is :link(a, b, is_cut) {
+    exchange.state.is_origin == was.is_origin and every id, session in exchange.topology.sessions {
+      is_named = (session.from == a and session.to == b) or (session.from == b and session.to == a)
+      exchange.state.is_cut[id] == if is_named { is_cut } else { was.is_cut[id] }
+    }
+  }
+
   match change {
     :origin(network, _, is_origin) => exchange.set_origin(network, is_origin)
     :link(a, b, is_cut) => for (from, to) in [(a, b), (b, a)] {

@@ -19,6 +19,10 @@ pub fn Session.reversed(self) -> Session {
   Session { from: @to, to: @from, sender_role: opposite(@sender_role) }
 }
 
+pub fn Session.comes_before(self, other: Session) -> Bool {
+  @from < other.from or (@from == other.from and @to < other.to)
+}
+
 pub fn Session.sender(self) -> Neighbor {
   claim result.id == @from and result.role == @sender_role
 
@@ -42,6 +46,18 @@ pub type Topology {
 }
   claim is_index(@incoming, @sessions.map(session => session.to), @networks.size)
   claim is_index(@outgoing, @sessions.map(session => session.from), @networks.size)
+  claim every ids in @incoming { is_ascending(ids) }
+  claim every ids in @outgoing { is_ascending(ids) }
+  // Sessions are numbered by sender and then by receiver, and no two have the same ends.
+  claim every later in 0..@sessions.size {
+    every earlier in 0..later { @sessions[earlier].comes_before(@sessions[later]) }
+  }
+
+pub spec fn is_ascending(ids: [Size]) -> Bool {
+  every later in 0..ids.size {
+    every earlier in 0..later { ids[earlier] < ids[later] }
+  }
+}
 
 // Each network's list has exactly the sessions that have that network at this end.
 pub spec fn is_index(lists: [List<SessionId>], ends: [NetworkId], network_count: Int) -> Bool {
@@ -56,6 +72,13 @@ pub spec fn is_index(lists: [List<SessionId>], ends: [NetworkId], network_count:
 pub fn Topology.new(take networks: List<Network>, links: [Session]) -> Topology {
   var sessions = links + links.map(link => link.reversed())
   sessions.sort_by(session => (session.from, session.to))
+  for at in 1..sessions.size {
+    invariant every later in 0..at {
+      every earlier in 0..later { sessions[earlier].comes_before(sessions[later]) }
+    }
+
+    if not sessions[at - 1].comes_before(sessions[at]) { panic("the parser refuses a second link") }
+  }
 
   incoming = index_by_end(sessions.map(session => session.to), networks.size)
   outgoing = index_by_end(sessions.map(session => session.from), networks.size)
@@ -65,11 +88,17 @@ pub fn Topology.new(take networks: List<Network>, links: [Session]) -> Topology 
 pub fn Topology.name(self, id: NetworkId) -> Str { @networks[id].name }
 
 pub fn Topology.session_between(self, from: NetworkId, to: NetworkId) -> SessionId? {
+  claim if result is some(id) { id < @sessions.size }
+  claim every id, session in @sessions {
+    (result == id) == (session.from == from and session.to == to)
+  }
+
   @outgoing[from].first_where(id => @sessions[id].to == to)
 }
 
 fn index_by_end(ends: [NetworkId], network_count: Size) -> List<List<SessionId>> {
   claim is_index(result, ends, network_count)
+  claim every ids in result { is_ascending(ids) }
 
   var lists = List.filled(network_count, List<SessionId>())
   for id, end in ends { lists[end].push(id) }
