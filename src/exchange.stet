@@ -3,7 +3,7 @@
 import addr
 import ./decision { Choice, Offer, admit, announce, choose, is_best }
 import ./routes { NetworkId, Route }
-import ./topology { SessionId, Topology }
+import ./topology { SessionId, Topology, is_ascending }
 
 // States are compared at every step, so the fields that are cheapest to compare come first.
 pub data State {
@@ -65,6 +65,26 @@ pub spec fn has_told_all(state: State, topology: Topology, prefix: addr.Net) -> 
   every id in 0..topology.sessions.size { has_told(state, topology, prefix, id) }
 }
 
+// The list has the sessions that are flagged, and no others.
+pub spec fn lists_exactly(ids: [SessionId], flags: [Bool]) -> Bool {
+  (every id in ids { id < flags.size }) and every id, flag in flags { ids.has(id) == flag }
+}
+
+// The batch's messages have been read, and no others. A message waits if it's new or still unread.
+pub spec fn has_delivered(was: Exchange, batch: [SessionId], now: State) -> Bool {
+  now.is_origin == was.state.is_origin
+    and now.is_cut == was.state.is_cut
+    and now.offers.size == now.is_waiting.size == now.told.size == was.topology.sessions.size
+    and (every id, session in was.topology.sessions {
+      offer = admit(was.topology.networks[session.to], was.prefix, session, was.state.told[id])
+      now.offers[id] == if batch.has(id) { offer } else { was.state.offers[id] }
+    })
+    and every id in 0..was.topology.sessions.size {
+      is_unread = was.state.is_waiting[id] and not batch.has(id)
+      now.is_waiting[id] == (is_unread or now.told[id] != was.state.told[id])
+    }
+}
+
 // Starts with no origin, so nobody has a route.
 pub fn Exchange.new(take topology: Frozen<Topology>, prefix: addr.Net) -> Exchange {
   claim result.topology == old topology and result.prefix == prefix and result.is_settled()
@@ -91,6 +111,8 @@ pub fn Exchange.is_settled(self) -> Bool {
 
 // Returns the sessions that have a message waiting.
 pub fn Exchange.waiting(self) -> List<SessionId> {
+  claim is_ascending(result) and lists_exactly(result, @state.is_waiting)
+
   var waiting = List<SessionId>()
   for id, is_waiting in @state.is_waiting {
     if is_waiting { waiting.push(id) }
@@ -120,10 +142,27 @@ pub fn Exchange.set_cut(edit self, id: SessionId, is_cut: Bool) {
 // Delivers these sessions' messages together, and then lets their receivers choose and announce, in
 // declaration order. Returns the sessions that have joined the waiting ones.
 pub fn Exchange.deliver(edit self, batch: [SessionId]) -> List<SessionId> {
+  claim has_delivered(old self, batch, @state)
+
+  // They're listed by sender, and then by receiver.
+  claim is_ascending(result) and every id in result { id < @topology.sessions.size }
+  claim every id, is_waiting in @state.is_waiting {
+    result.has(id) == (is_waiting and (batch.has(id) or not (old @state.is_waiting)[id]))
+  }
+
+  spec was = @state
   var receivers = List<NetworkId>(), sent = List<SessionId>()
-  for id in batch {
+  for at, id in batch {
     invariant every network in 0..@topology.networks.size {
       has_chosen(@state, @topology.value, network) or receivers.has(network)
+    }
+
+    invariant @state.told == was.told
+      and @state.is_origin == was.is_origin
+      and @state.is_cut == was.is_cut
+    invariant every other in 0..@topology.sessions.size {
+      @state.is_waiting[other] == (was.is_waiting[other] and not batch[..at].has(other))
+        and (batch[..at].has(other) or @state.offers[other] == was.offers[other])
     }
 
     if @state.receive(@topology.value, @prefix, id) { receivers.push(@topology.sessions[id].to) }
@@ -131,9 +170,32 @@ pub fn Exchange.deliver(edit self, batch: [SessionId]) -> List<SessionId> {
 
   receivers.sort()
   receivers.dedup()
+  prove is_ascending(receivers)
+  spec heard = @state
+  prove has_delivered(old self, batch, heard)
   for at, network in receivers {
     invariant every other in 0..@topology.networks.size {
       has_chosen(@state, @topology.value, other) or receivers[at..].has(other)
+    }
+
+    invariant @state.offers == heard.offers
+      and @state.is_origin == was.is_origin
+      and @state.is_cut == was.is_cut
+    invariant every id, session in @topology.sessions {
+      @state.told[id] == heard.told[id] or (at > 0 and session.from <= receivers[at - 1])
+    }
+
+    invariant every id in 0..@topology.sessions.size {
+      @state.is_waiting[id] == (heard.is_waiting[id] or @state.told[id] != heard.told[id])
+    }
+
+    invariant is_ascending(sent)
+    invariant every id in sent {
+      id < @topology.sessions.size and at > 0 and @topology.sessions[id].from <= receivers[at - 1]
+    }
+
+    invariant every id in 0..@topology.sessions.size {
+      sent.has(id) == (@state.is_waiting[id] and not heard.is_waiting[id])
     }
 
     @state.reconsider(@topology.value, @prefix, network, edit sent)
@@ -149,6 +211,8 @@ fn State.receive(edit self, topology: Topology, prefix: addr.Net, id: SessionId)
   claim is_sound(self, topology, prefix)
   claim @is_origin == old @is_origin and @is_cut == old @is_cut
   claim @choices == old @choices and @told == old @told
+  claim @is_waiting == (old @is_waiting).with_item_at(id, false)
+  claim @offers == (old @offers).with_item_at(id, @offers[id])
   claim every network in 0..topology.networks.size {
     if has_chosen(old self, topology, network)
         and not (result and network == topology.sessions[id].to) {
@@ -174,20 +238,61 @@ fn State.reconsider(
   edit sent: List<SessionId>,
 ) {
   proved require is_sound(self, topology, prefix) and has_told_all(self, topology, prefix)
+  proved require is_ascending(sent)
+  proved require every id in sent {
+    id < topology.sessions.size and topology.sessions[id].from < network
+  }
+
   claim is_sound(self, topology, prefix) and has_told_all(self, topology, prefix)
   claim has_chosen(self, topology, network)
   claim @is_origin == old @is_origin and @is_cut == old @is_cut
   claim @offers == old @offers
   claim @choices == (old @choices).with_item_at(network, @choices[network])
+  claim every id, session in topology.sessions {
+    (@told[id] == (old @told)[id] or session.from == network)
+      and @is_waiting[id] == ((old @is_waiting)[id] or @told[id] != (old @told)[id])
+  }
+
+  // `sent` gains the sessions that have joined the waiting ones, and stays in order.
+  claim is_ascending(sent)
+  claim every id in sent {
+    id < topology.sessions.size and topology.sessions[id].from <= network
+  }
+
+  claim every id in 0..topology.sessions.size {
+    sent.has(id) == ((old sent).has(id) or (@is_waiting[id] and not (old @is_waiting)[id]))
+  }
 
   choice = choose(@is_origin[network], topology.incoming[network], @offers)
   if choice == @choices[network] { return }
 
   @choices[network] = choice
+  spec was = self
+  spec earlier = sent
   for at, id in topology.outgoing[network] {
     invariant every other in 0..topology.sessions.size {
       has_told(self, topology, prefix, other) or topology.outgoing[network][at..].has(other)
     }
+
+    invariant every other in 0..topology.sessions.size {
+      (@told[other] == was.told[other] or topology.outgoing[network][..at].has(other))
+        and @is_waiting[other] == (was.is_waiting[other] or @told[other] != was.told[other])
+    }
+
+    invariant is_ascending(sent)
+    invariant every other in sent {
+      other < topology.sessions.size
+        and (topology.sessions[other].from < network
+          or (topology.sessions[other].from == network
+            and at > 0
+            and other <= topology.outgoing[network][at - 1]))
+    }
+
+    invariant every other in 0..topology.sessions.size {
+      sent.has(other) == (earlier.has(other) or (@is_waiting[other] and not was.is_waiting[other]))
+    }
+
+    prove every other in sent { other < id }
 
     if @speak(topology, prefix, id) { sent.push(id) }
   }
@@ -201,6 +306,8 @@ fn State.speak(edit self, topology: Topology, prefix: addr.Net, id: SessionId) -
   claim @is_origin == old @is_origin and @is_cut == old @is_cut
   claim @choices == old @choices and @offers == old @offers
   claim @told == (old @told).with_item_at(id, @told[id])
+  claim result == (@told[id] != (old @told)[id] and not (old @is_waiting)[id])
+  claim @is_waiting == (old @is_waiting).with_item_at(id, result or (old @is_waiting)[id])
 
   session = topology.sessions[id]
   sender = topology.networks[session.from]
