@@ -14,8 +14,6 @@ pub type Queue {
 // What's in the queue, oldest first. This can't be a proof-only field, since runs are compared.
 pub spec fn Queue.contents(self) -> [SessionId] { chain(@behind, @first, @size) }
 
-pub spec fn Queue.session_count(self) -> Int { @behind.size }
-
 spec fn chain(behind: [SessionId?], next: SessionId?, count: Int) -> [SessionId] {
   decreases max(count, 0)
 
@@ -46,7 +44,7 @@ pub spec fn is_distinct(ids: [SessionId]) -> Bool {
 }
 
 pub fn Queue.new(session_count: Size) -> Queue {
-  claim result.contents() == [] and result.session_count() == session_count
+  claim result.contents() == []
 
   Queue { behind: List<SessionId?>.filled(session_count, none) }
 }
@@ -68,7 +66,6 @@ pub fn Queue.items(self) -> List<SessionId> {
 pub fn Queue.push(edit self, id: SessionId) {
   require @behind[id] is none and @last != id
   claim @contents() == (old self).contents() + [id]
-  claim @session_count() == (old self).session_count()
 
   spec ids = @contents() + [id]
   if @last is some(last) { @behind[last] = id } else { @first = id }
@@ -78,9 +75,14 @@ pub fn Queue.push(edit self, id: SessionId) {
   proof links_lead_through(ids, @behind, 0)
 }
 
+pub fn Queue.push_all(edit self, ids: [SessionId]) {
+  claim @contents() == (old self).contents() + ids
+
+  for id in ids { @push(id) }
+}
+
 pub fn Queue.drop_first(edit self) {
   claim (old self).contents().size > 0 and @contents() == (old self).contents()[1..]
-  claim @session_count() == (old self).session_count()
 
   first = @first else panic("the queue isn't empty")
   spec ids = @contents()[1..]

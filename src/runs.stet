@@ -1,9 +1,9 @@
 // Delivers an exchange's messages in the stated order, one step at a time.
-import ./exchange { Exchange }
-import ./queue { Queue }
+import ./exchange { Exchange, has_delivered, lists_exactly }
+import ./queue { Queue, is_distinct }
 import ./routes { NetworkId }
 import ./scenario { Order }
-import ./topology { SessionId }
+import ./topology { SessionId, is_ascending }
 
 pub type Schedule =
   | queue(Queue)
@@ -13,12 +13,53 @@ pub type Schedule =
 // The whole state, which alone decides every later step. The schedule comes first because it's the
 // quickest way to tell two states apart.
 pub type Run { pub readonly schedule: Schedule, pub readonly exchange: Exchange }
+  // The queue holds exactly the waiting messages, once each.
+  claim if @schedule is :queue(queue) {
+    is_distinct(queue.contents()) and lists_exactly(queue.contents(), @exchange.state.is_waiting)
+  }
+
+  // No turn is spent on a network that has nothing to read.
+  claim if @schedule is :turns(at, turns) {
+    @exchange.is_settled() or (at < turns.size and has_message(@exchange, turns[at]))
+  }
+
+pub spec fn has_message(exchange: Exchange, network: NetworkId) -> Bool {
+  any id, session in exchange.topology.sessions {
+    session.to == network and exchange.state.is_waiting[id]
+  }
+}
+
+// Going round from `start`, the turn at `at` is the first whose network has a message.
+pub spec fn is_next_turn(exchange: Exchange, turns: [NetworkId], start: Int, at: Int) -> Bool {
+  0 <= at < turns.size and has_message(exchange, turns[at]) and every other, network in turns {
+    is_skipped = if start <= at { start <= other < at } else { start <= other or other < at }
+    not (is_skipped and has_message(exchange, network))
+  }
+}
+
+// Whether the stated order has the next step deliver this session's message.
+pub spec fn is_due(run: Run, id: SessionId) -> Bool {
+  run.exchange.state.is_waiting[id] and match run.schedule {
+    :queue(queue) => queue.contents().first() == id
+    :rounds => true
+    :turns(at, turns) => turns.get(at) == run.exchange.topology.sessions[id].to
+  }
+}
 
 pub fn Run.new(take exchange: Exchange, order: Order, turns: [NetworkId]) -> Run {
+  claim result.exchange == old exchange
+  claim match result.schedule {
+    :queue(queue) => order == :queue and is_ascending(queue.contents())
+    :rounds => order == :rounds
+    :turns(at, kept) => order == :turns
+      and kept == turns
+      and (result.exchange.is_settled() or is_next_turn(result.exchange, turns, 0, at))
+  }
+
   schedule: Schedule = match order {
     :queue => {
       var queue = Queue(exchange.topology.sessions.size)
-      for id in exchange.waiting() { queue.push(id) }
+      queue.push_all(exchange.waiting())
       :queue(queue)
     }
     :rounds => :rounds
@@ -31,6 +72,9 @@ pub fn Run.new(take exchange: Exchange, order: Order, turns: [NetworkId]) -> Run
 // Returns the sessions whose messages the next step delivers.
 pub fn Run.next_batch(self) -> List<SessionId> {
   require not @exchange.is_settled()
+  claim result.size > 0 and is_ascending(result)
+  claim every id in result { id < @exchange.topology.sessions.size }
+  claim every id in 0..@exchange.topology.sessions.size { result.has(id) == is_due(self, id) }
 
   match @schedule {
     :queue(queue) => [queue.first else panic("every waiting message is in the queue")]
@@ -50,15 +94,34 @@ pub fn Run.next_readers(self) -> List<NetworkId> {
 
 // Returns the sessions that have a message waiting, oldest first if the order depends on that.
 pub fn Run.waiting(self) -> List<SessionId> {
+  claim is_distinct(result) and lists_exactly(result, @exchange.state.is_waiting)
+  claim if @schedule is :queue(queue) { result == queue.contents() }
+
   if @schedule is :queue(queue) { queue.items() } else { @exchange.waiting() }
 }
 
 pub fn Run.step(edit self) {
+  claim has_delivered(old @exchange, (old self).next_batch(), @exchange.state)
+  claim @exchange.topology == old @exchange.topology and @exchange.prefix == old @exchange.prefix
+
+  // The rest of a queue keeps its order, and new messages go behind it. A turn passes to the next
+  // network that has a message.
+  claim match old @schedule {
+    :queue(was) => @schedule is :queue(now)
+      and was.contents().size > 0
+      and was.contents()[1..].is_prefix_of(now.contents())
+      and is_ascending(now.contents()[was.contents().size - 1..])
+    :rounds => @schedule is :rounds
+    :turns(was, turns) => @schedule is :turns(now, kept)
+      and kept == turns
+      and (@exchange.is_settled() or is_next_turn(@exchange, turns, was + 1, now))
+  }
+
   sent = @exchange.deliver(@next_batch())
   match edit @schedule {
     :queue(queue) => {
       queue.drop_first()
-      for id in sent { queue.push(id) }
+      queue.push_all(sent)
     }
     :rounds => {}
     :turns(at, turns) => at = next_reader(@exchange, turns, at + 1)
@@ -67,9 +130,17 @@ pub fn Run.step(edit self) {
 
 // Goes round from `start` to the first network that has a message, or returns 0 if none has.
 fn next_reader(exchange: Exchange, turns: [NetworkId], start: Size) -> Size {
+  proved require exchange.is_settled() or start <= turns.size
+  claim exchange.is_settled() or is_next_turn(exchange, turns, start, result)
+
   if exchange.is_settled() { return 0 }
 
   for skipped in 0..turns.size {
+    invariant every other, network in turns {
+      is_skipped = start <= other < start + skipped or other < start + skipped - turns.size
+      not (is_skipped and has_message(exchange, network))
+    }
+
     at = (start + skipped) % turns.size
     if exchange.topology.incoming[turns[at]].any(id => exchange.state.is_waiting[id]) { return at }
   }
