@@ -14,8 +14,21 @@ pub data Verdict { outcome: Outcome, steps: Int, run: Run }
 fn stepped(take run: Run) -> Run? {
   claim if result is not none { not (old run).exchange.is_settled() }
 
+  // Unless some network changes its choice, there's less left to deliver.
+  spec was = old run.exchange.state
+  claim if result is some(next) and next.exchange.state.choices == was.choices {
+    next.exchange.state.waiting_count < was.waiting_count
+  }
+
   if run.exchange.is_settled() { return none }
+  spec batch = run.next_batch()
   run.step()
+  spec now = run.exchange.state
+  prove if now.choices == was.choices { now.waiting_count < was.waiting_count } by {
+    prove every id in 0..now.told.size { now.told[id] == was.told[id] }
+    fewer_flags(was.is_waiting, now.is_waiting, batch[0])
+  }
+
   run
 }
 
@@ -115,4 +128,40 @@ proof fn repeats_from(start: Run, first: Int, period: Int, steps: Int) {
   claim after(start, steps + period) == after(start, steps)
 
   if first < steps { repeats_from(start, first, period, steps - 1) }
+}
+
+// An oscillation is never just a simulator that's stuck. Some network really changes its choice.
+pub proof fn a_cycle_changes_a_choice(start: Run, first: Int, period: Int) {
+  require first >= 0 and period >= 1
+  require after(start, first) is not none and after(start, first + period) == after(start, first)
+  claim any step in first..first + period { changes_a_choice(start, step) }
+
+  drains_or_changes(start, first, first + period)
+}
+
+pub spec fn changes_a_choice(start: Run, step: Int) -> Bool {
+  after(start, step) is some(was)
+    and after(start, step + 1) is some(now)
+    and now.exchange.state.choices != was.exchange.state.choices
+}
+
+proof fn drains_or_changes(start: Run, first: Int, last: Int) {
+  require 0 <= first <= last and after(start, last) is not none
+  claim (any step in first..last { changes_a_choice(start, step) })
+    or (after(start, first) is some(was)
+      and after(start, last) is some(now)
+      and now.exchange.state.waiting_count <= was.exchange.state.waiting_count - (last - first))
+
+  if first < last {
+    drains_or_changes(start, first, last - 1)
+    if changes_a_choice(start, last - 1) {
+      prove any step in first..last { changes_a_choice(start, step) }
+    }
+  }
+}
+
+proof fn fewer_flags(was: [Bool], now: [Bool], cleared: Int) {
+  require was.size == now.size and every id, flag in now { was[id] or not flag }
+  require 0 <= cleared < was.size and was[cleared] and not now[cleared]
+  claim now.count(flag => flag) < was.count(flag => flag)
 }
