@@ -2,8 +2,8 @@
 // so this runs the same programs again.
 import ./decision { Choice, export_ruling, import_ruling }
 import ./exchange { Exchange }
-import ./policy { Program }
-import ./routes { Neighbor, Route, default_preference }
+import ./policy { Context, Program }
+import ./routes { Neighbor, NetworkId, Route, default_preference }
 import ./topology { Session, SessionId }
 
 pub type Fate =
@@ -29,6 +29,38 @@ pub fn Hearing.led_to(self, choice: Choice) -> Bool {
 // Follows the sender's present choice across the session. Returns none if it has no route, or
 // the link is cut.
 pub fn hear(exchange: Exchange, id: SessionId) -> Hearing? {
+  spec link = exchange.topology.sessions[id]
+  spec chosen = exchange.state.choices[link.from]
+  spec told = exchange.state.told[id]
+  claim (result is none) == (exchange.state.is_cut[id] or chosen is :no_route)
+  claim if result is some(it) {
+    it.session == link
+      and if chosen is :learned(offer) { it.source == offer.from } else { it.source is none }
+  }
+
+  // The export clauses are those that acted on the sender's choice.
+  claim if result is some(it) {
+    export_ruling(exchange.topology.networks[link.from], exchange.prefix, link, chosen)
+        is some(ruling)
+      and it.export_clauses == ruling.clauses
+      and (it.fate == :looped) == ruling.route.path.has(link.to)
+  }
+
+  // The import clauses are those that act on the message that was really sent, if there was one.
+  claim if result is some(it) {
+    if it.fate == :looped {
+      it.import_clauses.is_empty()
+    } else if told is some(message) {
+      context = Context { prefix: exchange.prefix, from: link.sender(), to: none }
+      ruling = policy.run(exchange.topology.networks[link.to].import_program, context, message)
+      it.import_clauses == ruling.clauses
+        and it.route == ruling.route
+        and it.fate == if ruling.is_accepted { :admitted } else { :rejected }
+    } else {
+      it.import_clauses.is_empty() and it.fate == :withheld
+    }
+  }
+
   if exchange.state.is_cut[id] { return none }
 
   session = exchange.topology.sessions[id]
@@ -60,5 +92,26 @@ pub proof fn hearings_match_offers(exchange: Exchange, id: SessionId) {
     some(offer) =>
       hear(exchange, id) is some(it) and it.fate == :admitted and it.route == offer.route
     none => hear(exchange, id)?.fate != :admitted
+  }
+}
+
+// In a settled network, a learned choice has a hearing to explain it, and no other route's hearing
+// can be taken for that one.
+pub proof fn a_choice_is_explained_by_its_own_hearing(exchange: Exchange, network: NetworkId) {
+  require exchange.is_settled() and network < exchange.topology.networks.size
+
+  spec choice = exchange.state.choices[network]
+  spec incoming = exchange.topology.incoming[network]
+  claim if choice is :learned(offer) {
+    every id in incoming {
+      hearing = hear(exchange, id)
+      is_credited = hearing is some(it) and it.led_to(choice)
+      is_credited == (exchange.state.offers[id] == offer)
+        and if is_credited { hearing?.fate == :admitted and hearing?.route == offer.route }
+    }
+  }
+
+  claim if choice is :learned(offer) {
+    any id in incoming { exchange.state.offers[id] == offer }
   }
 }
