@@ -3,7 +3,7 @@
 import ./exchange { Exchange }
 import ./hearings { Hearing, hear }
 import ./routes { Neighbor, NetworkId, Role }
-import ./topology { Topology }
+import ./topology { SessionId, Topology }
 import ./wording { print_clauses, route_text }
 
 pub data Leak {
@@ -28,23 +28,93 @@ pub fn leak_in(hearing: Hearing) -> Leak? {
   Leak { hearing, source }
 }
 
+// The rule for a leak, from the links and from what the sender has really announced. The second
+// network on that path is the one that it learned the route from.
+pub spec fn is_leak(exchange: Exchange, id: SessionId) -> Bool {
+  session = exchange.topology.sessions[id]
+  route = exchange.state.told[id] else return false
+  not route.path.has(session.to)
+    and session.sender_role is :customer | :peer
+    and any inbound in exchange.topology.sessions {
+      inbound.to == session.from
+        and route.path.get(1) == inbound.from
+        and inbound.sender_role is :peer | :provider
+    }
+}
+
+fn leak_at(exchange: Exchange, id: SessionId) -> Leak? {
+  proved require exchange.is_settled()
+  claim (result is not none) == is_leak(exchange, id)
+  claim if result is some(leak) {
+    hear(exchange, id) == leak.hearing and leak.hearing.source == leak.source
+  }
+
+  leak_in(try hear(exchange, id))
+}
+
 pub fn settled_leaks(exchange: Exchange) -> List<Leak> {
-  var leaks = Map<(NetworkId, NetworkId), Leak>()
-  for id, session in exchange.topology.sessions {
-    hearing = hear(exchange, id) else continue
-    leaks[(session.from, session.to)] = leak_in(hearing) else continue
+  proved require exchange.is_settled()
+
+  // Every leak is listed once, and nothing else is.
+  spec leaking = range_list(0, exchange.topology.sessions.size).filter(id => is_leak(exchange, id))
+  claim result.size == leaking.size
+  claim every at, leak in result {
+    hear(exchange, leaking[at]) == leak.hearing and leak.hearing.source == leak.source
+  }
+
+  var leaks = List<Leak>()
+  for id in 0..exchange.topology.sessions.size {
+    spec found = range_list(0, id).filter(other => is_leak(exchange, other))
+
+    invariant leaks.size == found.size
+    invariant every at, leak in leaks {
+      hear(exchange, found[at]) == leak.hearing and leak.hearing.source == leak.source
+    }
+
+    leaks.push(leak_at(exchange, id) else continue)
+  }
+
+  add_followers(exchange, edit leaks)
+  leaks
+}
+
+fn add_followers(exchange: Exchange, edit leaks: List<Leak>) {
+  claim leaks.size == (old leaks).size
+  claim every at, leak in leaks {
+    leak.hearing == (old leaks)[at].hearing and leak.source == (old leaks)[at].source
+  }
+
+  var positions = Map<(NetworkId, NetworkId), Size>()
+  for at, leak in leaks {
+    positions[(leak.hearing.session.from, leak.hearing.session.to)] = at
   }
 
   for network, choice in exchange.state.choices {
     :learned(offer) = choice else continue
     var receiver = network
     for sender in offer.route.path {
-      if edit leaks.get((sender, receiver)) is some(leak) { leak.followers.push(network) }
+      if positions.get((sender, receiver)) is some(at) { leaks[at].followers.push(network) }
       receiver = sender
     }
   }
+}
 
-  leaks.values()
+// If a network carries anyone's traffic between two neighbors, and neither of them pays it, then
+// that's among the leaks. Here the traffic comes in against `id`, and goes out against `upstream`.
+pub proof fn unpaid_transit_is_a_leak(exchange: Exchange, id: SessionId, upstream: SessionId) {
+  require exchange.is_settled()
+  require id < exchange.topology.sessions.size and upstream < exchange.topology.sessions.size
+
+  spec outbound = exchange.topology.sessions[id]
+  spec inbound = exchange.topology.sessions[upstream]
+  claim if inbound.to == outbound.from
+      and exchange.state.choices[outbound.to] is :learned(offer)
+      and offer.route.path.get(0) == outbound.from
+      and offer.route.path.get(1) == inbound.from
+      and inbound.sender_role is :peer | :provider
+      and outbound.receiver().role is :peer | :provider {
+    is_leak(exchange, id)
+  }
 }
 
 pub fn print_leaks(topology: Topology, leaks: [Leak], is_brief: Bool) {

@@ -1,7 +1,7 @@
 // Runs each prefix of a scenario, and prints what came of it.
 import ./cycle_report
 import ./exchange { Exchange }
-import ./leaks { print_leaks, settled_leaks }
+import ./leaks { is_leak, print_leaks, settled_leaks }
 import ./runs { Run }
 import ./scenario { Change, Scenario }
 import ./settled_report
@@ -99,6 +99,16 @@ fn print_order(scenario: Scenario) {
 }
 
 fn print_verdict(verdict: Verdict, settings: Settings) -> Finding {
+  proved require if verdict.outcome is :settles { verdict.run.exchange.is_settled() }
+
+  spec ending = verdict.run.exchange
+  claim result == match verdict.outcome {
+    :settles if any id in 0..ending.topology.sessions.size { is_leak(ending, id) } => Finding.leak
+    :settles => Finding.clean
+    :oscillates(_) => Finding.oscillation
+    :undecided => Finding.undecided
+  }
+
   prefix = verdict.run.exchange.prefix
   steps = verdict.steps.with_noun("step", "steps")
   match verdict.outcome {
