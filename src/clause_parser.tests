@@ -56,6 +56,10 @@ test "mistakes in a clause" {
   expect refusal("prefer 4294967296")
     == "8: expected a number from 0 to 4294967295, but found '4294967296'"
   expect refusal("prepend -1") == "9: expected a number from 0 to 4294967295, but found '-1'"
+  expect refusal("if path A") == "9: expected 'is' or 'has', but found 'A'"
+  expect refusal("if prefix ::/0") == "11: expected 'is' or 'within', but found '::/0'"
+  expect refusal("if length 3")
+    == "11: expected a comparison (<, <=, ==, !=, >= or >), but found '3'"
   expect refusal("if path is []") == "13: expected a network, '?' or '*', but found ']'"
   expect refusal("if path is [A") == "14: expected ']', but found the end of the line"
   expect refusal("if prefix is 10.1.0.0/8")
@@ -65,4 +69,10 @@ test "mistakes in a clause" {
   expect refusal("if prefix is ten")
     == "14: expected a prefix such as 192.0.2.0/24, but found 'ten'"
   expect refusal("if {"(".repeat(5000)}") == "1: this condition is nested too deeply"
+}
+
+test "a condition may nest 1,000 deep, counting its innermost test" {
+  expect refusal("if {"not ".repeat(999)}from A then reject") == "accepted"
+  expect refusal("if {"not ".repeat(1000)}from A then reject")
+    == "1: this condition is nested too deeply"
 }

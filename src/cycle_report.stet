@@ -7,6 +7,7 @@ import ./routes { NetworkId }
 import ./runs { Run }
 import ./topology { Topology }
 import ./trace
+import ./verdicts { after }
 import ./wording { choice_text, print_clauses }
 
 // One of the choices that a network makes in the cycle, and how it heard of the route.
@@ -19,6 +20,8 @@ data Survey {
 
 // `start` is the first state that repeats, which came after `done` steps.
 pub fn print_cycle(start: Run, done: Int, period: Int, is_brief: Bool) {
+  proved require period >= 1 and after(start, period) == start
+
   topology = start.exchange.topology.value
   survey = survey_cycle(start, period)
   for network, stops in survey.stops {

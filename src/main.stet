@@ -30,6 +30,11 @@ fn read_file(file: cli.FileOrDash) -> List<u8> {
 }
 
 fn main() -> u8 {
+  // Once the parser finds a mistake, the file is refused and nothing is run.
+  claim before report.run(_, _) { parser.parse returned _ and parser.parse never failed }
+  claim after parser.parse(_) failed _ { refuse called }
+  claim parser.parse never failed or (Console.print never called and result == 2)
+
   options = cli.read<Options>("parley") catch e { return cli.report(e) }
   bytes = read_file(options.file) catch e { return refuse(e.unquoted()) }
 

@@ -25,7 +25,7 @@ type Draft {
   events: List<Event> = [],
 }
 
-pub fn parse(text: Str) -> Scenario {
+pub fn parse(text: Str) -> Scenario uses nothing {
   var tokens = Tokens(text)
   var draft = Draft { names: declared_names(tokens.all) }
   while tokens.has_statement() {

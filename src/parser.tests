@@ -91,12 +91,37 @@ test "events that would change nothing" {
   expect refusal(start + "cut A to B; then restore B to A; then cut A to B") == "accepted"
 }
 
-test "a damaged file is read, or refused at one of its lines" {
+// A mistake is at the start of a word or a symbol, or at the end of a line.
+fn is_token_start(text: Str, line: Int, column: Int) -> Bool {
+  row = text.split('\n').get(line - 1) else return false
+  if column == 1 or column == row.size + 1 { return true }
+  if column < 1 or column > row.size { return false }
+
+  is_in_word =
+    [row[column - 2], row[column - 1]].all(c => c.is_letter() or c.is_digit() or "-_.:/".has(c))
+  row[column - 1] != ' ' and not is_in_word and not row[..column - 1].has('#')
+}
+
+test "a damaged file is read, or refused at one of its words" {
   for at in 0..sample.size {
     for damage in ["", "\n", ",", ";", "\{", "}", " network "] {
       for text in ["{sample[..at]}{damage}", "{sample[..at]}{damage}{sample[at + 1..]}"] {
-        _ = parse(text) catch mistake { expect 1 <= mistake.line <= text.count("\n") + 1 }
+        _ = parse(text) catch mistake { expect is_token_start(text, mistake.line, mistake.column) }
       }
+    }
+  }
+}
+
+test "a stray character is refused at its own line and column" {
+  stray: Str = each("@", "é", "=")
+  line_end: Str = each("\n", "\r\n")
+  lines = sample.lines()
+  for index, line in lines {
+    code = line.cut('#').0
+    for at in 0..=code.size {
+      var damaged = lines.map(it => "{it}")
+      damaged[index] = "{line[..at]}{stray}{line[at..]}"
+      expect refusal(damaged.join(line_end)).starts_with("{index + 1}:{at + 1}: ")
     }
   }
 }

@@ -6,7 +6,7 @@ import ./runs { Run }
 import ./scenario { Change, Scenario }
 import ./settled_report
 import ./trace
-import ./verdicts { Verdict }
+import ./verdicts { Verdict, after }
 
 pub data Settings { is_brief: Bool, is_traced: Bool, max_steps: Int? }
 
@@ -22,7 +22,8 @@ fn worse(a: Finding, b: Finding) -> Finding {
   if Int(a) > Int(b) { a } else { b }
 }
 
-pub fn run(scenario: Scenario, settings: Settings) -> Finding {
+// It can't see a clock, a random number or a file, so a scenario always gives the same report.
+pub fn run(scenario: Scenario, settings: Settings) -> Finding uses Console {
   print_order(scenario)
 
   topology = Frozen.of(scenario.topology)
@@ -99,7 +100,11 @@ fn print_order(scenario: Scenario) {
 }
 
 fn print_verdict(verdict: Verdict, settings: Settings) -> Finding {
-  proved require if verdict.outcome is :settles { verdict.run.exchange.is_settled() }
+  proved require match verdict.outcome {
+    :settles => verdict.run.exchange.is_settled()
+    :oscillates(period) => period >= 1 and after(verdict.run, period) == verdict.run
+    :undecided => not verdict.run.exchange.is_settled()
+  }
 
   spec ending = verdict.run.exchange
   claim result == match verdict.outcome {

@@ -7,6 +7,8 @@ import ./topology { Topology }
 import ./wording { choice_text, print_clauses, route_text }
 
 pub fn print_choices(exchange: Exchange, is_brief: Bool) {
+  proved require exchange.is_settled()
+
   topology = exchange.topology.value
   for network, choice in exchange.state.choices {
     Console.print("  {topology.name(network)} {choice_text(topology, choice)}")

@@ -48,6 +48,10 @@ pub fn decide(start: Run, max_steps: Int?) -> Verdict {
     :undecided => max_steps == result.steps and not result.run.exchange.is_settled()
   }
 
+  claim if result.outcome is :oscillates(period) { after(result.run, period) == result.run } by {
+    if result.outcome is :oscillates(period) { goes_on_from(start, result.steps, period) }
+  }
+
   var run = start, steps = 0, landmark = start, landmark_step = 0
   while not run.exchange.is_settled() {
     invariant 0 <= landmark_step <= steps and after(start, steps) == run
@@ -113,6 +117,13 @@ proof fn keeps_going(start: Run, first: Int, period: Int, steps: Int) {
     keeps_going(start, first, period, steps - period)
     repeats_from(start, first, period, steps - period)
   }
+}
+
+proof fn goes_on_from(start: Run, first: Int, more: Int) {
+  require first >= 0 and more >= 0
+  claim if after(start, first) is some(run) { after(run, more) == after(start, first + more) }
+
+  if more > 0 { goes_on_from(start, first, more - 1) }
 }
 
 proof fn passes_through(start: Run, earlier: Int, later: Int) {
