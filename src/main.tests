@@ -241,3 +241,74 @@ test "an event waits for its prefix to settle" with scenarios {
     )
   })
 }
+
+test "an event isn't run on a prefix that was given up on" with scenarios {
+  input = "network A \{ originate ::/0 }; network B; link A to B; then cut A to B"
+  expected = """
+    ::/0 is undecided: after 1 step it hasn't settled or been seen to repeat.
+
+    Not reached, since it hasn't settled: cut A to B (line 1)
+    """
+  expect_report("- --max-steps 1", input, 4, expected)
+}
+
+test "an oscillation outranks giving up on another prefix" with scenarios {
+  var input = disagree.utf8_lossy() + "network N0 \{ originate ::/0 }\n"
+  for id in 1..10 { input += "network N{id}; link N{id} to N{id - 1}\n" }
+
+  with_parley(() => {
+    result = run_command("- --order rounds --max-steps 9", input: input)
+    expect result.stdout.contains("192.0.2.0/24 oscillates")
+      and result.stdout.contains("::/0 is undecided")
+    expect result.exit_code == 3
+  })
+}
+
+test "a cycle's queue is shown oldest first, and not in declaration order" with scenarios {
+  input = """
+    network Home \{ originate ::/0 }
+    network A \{ import \{ if path is [B Home] then prefer 200 } }
+    network C \{ import \{ if path is [A Home] then prefer 200 } }
+    network B \{ import \{ if path is [C Home] then prefer 200 } }
+    link Home to A, B, C; link A to B, C; link B to C
+    """
+  expected = """
+      Waiting after step 11, and again after step 29:
+        B -> C: announce [B Home]
+        A -> Home: announce [A B Home]
+        A -> C: announce [A B Home]
+        A -> B: announce [A B Home]
+
+      The cycle:
+      Step 12
+        B -> C: announce [B Home]
+    """
+  with_parley(() => {
+    result = run_command("-", input: input)
+    expect result.exit_code == 3 and result.stdout.contains(expected)
+  })
+}
+
+test "a leak whose path changes in a cycle is shown once, as it is at the start" with scenarios {
+  input = """
+    network Home \{ originate ::/0 }
+    network A \{ import \{ if from B then prefer 200 } }
+    network B \{ import \{ if from A then prefer 200 } }
+    network C; network D
+    link Home to A, B; link A to B; link C customer of A, D
+    """
+  expected = """
+        it chooses [C A Home]
+        it chooses [C A B Home]
+
+      Leak: C passes a route from its provider A to its provider D
+        D admits [C A Home]
+          C export: no clause applies
+
+      Waiting after step 3, and again after step 5:
+    """
+  with_parley(() => {
+    result = run_command("- --order rounds", input: input)
+    expect result.exit_code == 3 and result.stdout.contains(expected)
+  })
+}
