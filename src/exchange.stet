@@ -178,24 +178,9 @@ pub fn Exchange.deliver(edit self, batch: [SessionId]) -> List<SessionId> {
       has_chosen(@state, @topology.value, other) or receivers[at..].has(other)
     }
 
-    invariant @state.offers == heard.offers
-      and @state.is_origin == was.is_origin
-      and @state.is_cut == was.is_cut
+    // Each network speaks only once, so no message is changed and then changed back.
     invariant every id, session in @topology.sessions {
       @state.told[id] == heard.told[id] or (at > 0 and session.from <= receivers[at - 1])
-    }
-
-    invariant every id in 0..@topology.sessions.size {
-      @state.is_waiting[id] == (heard.is_waiting[id] or @state.told[id] != heard.told[id])
-    }
-
-    invariant is_ascending(sent)
-    invariant every id in sent {
-      id < @topology.sessions.size and at > 0 and @topology.sessions[id].from <= receivers[at - 1]
-    }
-
-    invariant every id in 0..@topology.sessions.size {
-      sent.has(id) == (@state.is_waiting[id] and not heard.is_waiting[id])
     }
 
     @state.reconsider(@topology.value, @prefix, network, edit sent)
@@ -268,7 +253,6 @@ fn State.reconsider(
 
   @choices[network] = choice
   spec was = self
-  spec earlier = sent
   for at, id in topology.outgoing[network] {
     invariant every other in 0..topology.sessions.size {
       has_told(self, topology, prefix, other) or topology.outgoing[network][at..].has(other)
@@ -279,7 +263,6 @@ fn State.reconsider(
         and @is_waiting[other] == (was.is_waiting[other] or @told[other] != was.told[other])
     }
 
-    invariant is_ascending(sent)
     invariant every other in sent {
       other < topology.sessions.size
         and (topology.sessions[other].from < network
@@ -287,12 +270,6 @@ fn State.reconsider(
             and at > 0
             and other <= topology.outgoing[network][at - 1]))
     }
-
-    invariant every other in 0..topology.sessions.size {
-      sent.has(other) == (earlier.has(other) or (@is_waiting[other] and not was.is_waiting[other]))
-    }
-
-    prove every other in sent { other < id }
 
     if @speak(topology, prefix, id) { sent.push(id) }
   }

@@ -66,6 +66,7 @@ pub fn settled_leaks(exchange: Exchange) -> List<Leak> {
   for id in 0..exchange.topology.sessions.size {
     spec found = range_list(0, id).filter(other => is_leak(exchange, other))
 
+    // `leaks` has one for each leaking session so far.
     invariant leaks.size == found.size
     invariant every at, leak in leaks {
       hear(exchange, found[at]) == leak.hearing and leak.hearing.source == leak.source

@@ -68,7 +68,6 @@ pub fn run(program: Program, context: Context, take route: Route) -> Ruling {
     invariant done.route == ruling.route and done.clauses == ruling.clauses
     invariant done.ending == :go_on and ruling.is_accepted
 
-    prove program[..at + 1][..at] == program[..at]
     if not clause.value.act(context, edit ruling.route) { continue }
 
     ruling.clauses.push(clause)

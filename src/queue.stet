@@ -89,7 +89,6 @@ pub fn Queue.drop_first(edit self) {
   @first = @behind[first].take()
   if @first is none { @last = none }
   @size -= 1
-  prove is_linked(ids, @first, @last, @size, @behind)
   proof links_lead_through(ids, @behind, 0)
 }
 

@@ -73,10 +73,6 @@ pub fn Topology.new(take networks: List<Network>, links: [Session]) -> Topology 
   var sessions = links + links.map(link => link.reversed())
   sessions.sort_by(session => (session.from, session.to))
   for at in 1..sessions.size {
-    invariant every later in 0..at {
-      every earlier in 0..later { sessions[earlier].comes_before(sessions[later]) }
-    }
-
     if not sessions[at - 1].comes_before(sessions[at]) { panic("the parser refuses a second link") }
   }
 

@@ -25,7 +25,6 @@ fn stepped(take run: Run) -> Run? {
   run.step()
   spec now = run.exchange.state
   prove if now.choices == was.choices { now.waiting_count < was.waiting_count } by {
-    prove every id in 0..now.told.size { now.told[id] == was.told[id] }
     fewer_flags(was.is_waiting, now.is_waiting, batch[0])
   }
 
@@ -163,12 +162,7 @@ proof fn drains_or_changes(start: Run, first: Int, last: Int) {
       and after(start, last) is some(now)
       and now.exchange.state.waiting_count <= was.exchange.state.waiting_count - (last - first))
 
-  if first < last {
-    drains_or_changes(start, first, last - 1)
-    if changes_a_choice(start, last - 1) {
-      prove any step in first..last { changes_a_choice(start, step) }
-    }
-  }
+  if first < last { drains_or_changes(start, first, last - 1) }
 }
 
 proof fn fewer_flags(was: [Bool], now: [Bool], cleared: Int) {
