@@ -19,10 +19,6 @@ pub fn Session.reversed(self) -> Session {
   Session { from: @to, to: @from, sender_role: opposite(@sender_role) }
 }
 
-pub fn Session.comes_before(self, other: Session) -> Bool {
-  @from < other.from or (@from == other.from and @to < other.to)
-}
-
 pub fn Session.sender(self) -> Neighbor {
   claim result.id == @from and result.role == @sender_role
 
@@ -50,7 +46,10 @@ pub type Topology {
   claim every ids in @outgoing { is_ascending(ids) }
   // Sessions are numbered by sender and then by receiver, and no two have the same ends.
   claim every later in 0..@sessions.size {
-    every earlier in 0..later { @sessions[earlier].comes_before(@sessions[later]) }
+    every earlier in 0..later {
+      (a, b) = (@sessions[earlier], @sessions[later])
+      a.from < b.from or (a.from == b.from and a.to < b.to)
+    }
   }
 
 pub spec fn is_ascending(ids: [Size]) -> Bool {
@@ -73,7 +72,8 @@ pub fn Topology.new(take networks: List<Network>, links: [Session]) -> Topology 
   var sessions = links + links.map(link => link.reversed())
   sessions.sort_by(session => (session.from, session.to))
   for at in 1..sessions.size {
-    if not sessions[at - 1].comes_before(sessions[at]) { panic("the parser refuses a second link") }
+    (a, b) = (sessions[at - 1], sessions[at])
+    if a.from == b.from and a.to == b.to { panic("the parser refuses a second link") }
   }
 
   incoming = index_by_end(sessions.map(session => session.to), networks.size)
