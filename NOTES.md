@@ -11,6 +11,8 @@
   a very long way off, and there's no limit unless `--max-steps` sets one.
 - **What is a leak?** The spec doesn't say. Here it's a route that a network learned from a peer or
   a provider and announces to a peer or a provider (types 1 to 4 of RFC 7908).
+- **In a cycle, is it a leak if the message is replaced before it's read?** Here it isn't, since the
+  receiver never sees it, though it may be listed among the waiting messages.
 
 ## Rules that must always hold
 1. No network accepts a path that already contains itself, whatever its policy says.
@@ -36,10 +38,13 @@
 - A leak is reported even if its receiver rejects it, but not if the receiver is already on its path.
   A `to` link is never part of a leak.
 - Leaks are reported in a settled state or in a cycle, and not if they pass on the way there.
+- A cycle shows each of a network's choices once, and a leak once for each leaker, source and
+  receiver. Each has the route and the clauses that it first has in the cycle.
 - The reasons for a choice leave out paths that contain the network. `--trace` shows them.
 - With several verdicts, the exit code is the first of 3, 4, 1 and 0 that applies.
 - A repeat may not be noticed until about three times as many steps have run, so `--max-steps` can
   give up on a run that has already repeated.
-- A number is from 0 to 4,294,967,295. A condition may nest 1,000 deep. A named policy can't `use`
-  another. No network may be called `self`, `customer`, `peer` or `provider`.
+- A number is from 0 to 4,294,967,295. A condition may nest 1,000 deep, counting its innermost test.
+  A named policy can't `use` another. No network may be called `self`, `customer`, `peer` or
+  `provider`.
 - A file in which nothing is ever originated is refused.

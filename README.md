@@ -86,18 +86,43 @@ A **leak** is a route learned from a peer or a provider, and announced to a peer
 
 ## What's proved, and what's tested
 
-Proved of the simulator, for any network, policies and order of delivery, in any run that finishes:
+Proved of the simulator, for any network, policies and order of delivery. The proofs are about calls
+that return, so they don't show that a run ends, or that it never panics.
 
-- No network ever holds or chooses a path that contains itself, and no policy can alter which
-  networks are on a path.
-- Once no message is waiting, each network that isn't an origin has chosen the best of the offers
-  that its own import program accepts, out of what its neighbors now export to it. It has no route
-  only if there's no such offer.
-- No settled route is stale: its link is up, and it continues along the neighbor's own choice.
-- An oscillation is reported only if the whole state, with its waiting messages, is exactly the same
-  at the two steps named. Such a run would never settle.
+- **Loops.** No network ever holds or chooses a path that contains itself, and no policy can alter
+  which networks are on a path.
+- **Choices.** A network announces its choice over a link that's up exactly when its export program
+  accepts it. Once no message is waiting, each network that isn't an origin has chosen the best of
+  the announcements that its own import program accepts. It has no route only if there's none.
+- **Stale routes.** A settled route's link is up, and it continues along the neighbor's own choice.
+- **Order.** Each step delivers at least one message, and just those that the order names. The queue
+  holds exactly the waiting messages, and new ones join at the back. A turn goes to the next network
+  that has something to read. A message waits until it's read or replaced.
+- **Oscillation.** It's reported only if the whole state, with its waiting messages, is exactly the
+  same at the two steps found. Some network changes its choice in between, and the run would never
+  settle. Only a state with nothing waiting is reported as settled.
+- **Clauses.** Those found for a route are all the ones that acted on it, in order, in the sender's
+  export program and the receiver's import program. By themselves they'd give the same result. In a
+  settled network, a choice matches the clauses of its own route and no other's.
+- **Leaks.** In a settled network, every leak is found once, and nothing else is. That leaves out a
+  route whose receiver is already on its path.
+- **Events.** Applying one changes the link, in both directions, or the origin that it names, and no
+  other.
+- **Mistakes.** Once the parser finds one, nothing is run, no report is printed and the exit code is 2.
 
-Only tested: reading the file, what each condition and action does, applying events, that messages
-follow the stated order, that the cycle shown is the first and shortest, that a verdict is reached,
-finding leaks, and all that's printed, including the clauses. The tests compare reports with a
-separate plain simulator's on 1,500 random networks, and run one of 75,000 networks.
+Where the proofs stop, so that these are only tested:
+
+- Reading the file, which includes finding its mistakes and their lines and columns, and handing its
+  links, origins, order and events to the simulator.
+- What each condition and action does. The proofs about policies take those as they're written.
+- Turning what was found into text, and combining several verdicts into one exit code.
+- In a cycle, gathering the choices, clauses and leaks, and that it's the first and shortest cycle.
+- Which networks' traffic a leak draws, and the reason given for passing over an offer.
+- That a verdict is reached.
+
+Checked as it runs: that no two links join the same networks, which the parser has already refused.
+
+The tests compare reports with a separate plain simulator's, on 1,500 random networks and on more
+with `--brief` and `--trace`. They compare every line below the one that states the order, cycles
+included, and try each network with `--max-steps`. Those networks have 3 to 6 members. A script runs
+one of 75,000, and checks its exit code and that every network gets a route.
