@@ -1,6 +1,6 @@
 import cli
 import io
-import system
+import system { Stdout }
 import ./parser
 import ./report
 import ./scenario { Order }
@@ -34,6 +34,11 @@ fn main() -> u8 {
   claim before report.run(_, _) { parser.parse returned _ and parser.parse never failed }
   claim after parser.parse(_) failed _ { refuse called }
   claim parser.parse never failed or (Console.print never called and result == 2)
+
+  // A verdict's exit code means that the whole report was written, and it's that report's code.
+  claim after report.run(_, _) returned finding {
+    if last Stdout.flush returned :done { result == finding.exit_code } else { result == 101 }
+  }
 
   options = cli.read<Options>("parley") catch e { return cli.report(e) }
   bytes = read_file(options.file) catch e { return refuse(e.unquoted()) }
