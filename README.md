@@ -17,7 +17,7 @@ A large cycle can take very long to find, so `--max-steps N` gives up on a run a
 named `-` is standard input.
 
 It exits with 0 if everything settles, 1 if it settles with a leak, 2 for bad input, 3 for an
-oscillation and 4 if it gave up.
+oscillation, 4 if it gave up and 101 if the report couldn't be written.
 
 ## An example
 

@@ -6,8 +6,8 @@ import ./report
 import ./scenario { Order }
 
 // Runs the routing policies in FILE against each other, until they settle or repeat. Exits with 0
-// if they settle, 1 if they settle with a leak, 2 for bad input, 3 if they oscillate and 4 if
-// --max-steps runs out.
+// if they settle, 1 if they settle with a leak, 2 for bad input, 3 if they oscillate, 4 if
+// --max-steps runs out and 101 if the report couldn't be written.
 data Options {
   file: cli.FileOrDash,
   order: Order?,     // deliver messages in this order, whatever the file says
@@ -19,6 +19,7 @@ data Options {
 Options is cli.Cli { file as "FILE", order as "--order" }
 
 const bad_input: u8 = 2
+const lost_output: u8 = 101
 
 fn refuse(message: Str) -> u8 {
   io.report(bad_input, "parley: {system.unquoted_line(message)}")
@@ -55,5 +56,9 @@ fn main() -> u8 {
     max_steps: options.max_steps,
   }
 
-  report.run(scenario, settings).exit_code
+  finding = report.run(scenario, settings)
+  match Stdout.flush() {
+    :done => finding.exit_code
+    :failed(reason) => io.report(lost_output, "parley: couldn't write the report: {reason}")
+  }
 }
