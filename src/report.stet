@@ -1,4 +1,5 @@
 // Runs each prefix of a scenario, and prints what came of it.
+import system { Stdout }
 import ./cycle_report
 import ./exchange { Exchange }
 import ./leaks { is_leak, print_leaks, settled_leaks }
@@ -23,7 +24,12 @@ fn worse(a: Finding, b: Finding) -> Finding {
 }
 
 // It can't see a clock, a random number or a file, so a scenario always gives the same report.
-pub fn run(scenario: Scenario, settings: Settings) -> Finding uses Console {
+pub fn run(scenario: Scenario, settings: Settings) -> Finding uses Console, Stdout {
+  // A search may go on until it's interrupted, so all that's been printed is written out first.
+  claim before verdicts.decide(_, _) {
+    after Console.print(_) returned _ { Stdout.flush called }
+  }
+
   print_order(scenario)
 
   topology = Frozen.of(scenario.topology)
