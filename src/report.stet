@@ -89,6 +89,7 @@ fn apply(change: Change, edit exchange: Exchange) {
 
 fn run_stage(scenario: Scenario, edit exchange: Exchange, settings: Settings) -> Finding {
   start = Run(exchange, scenario.order, scenario.turns)
+  _ = Stdout.flush()  // If this fails, so does main's, which reports it.
   verdict = verdicts.decide(start, settings.max_steps)
   if settings.is_traced and verdict.steps > 0 {
     Console.print("\n{exchange.prefix}, step by step:")
