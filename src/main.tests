@@ -312,3 +312,30 @@ test "a leak whose path changes in a cycle is shown once, as it is at the start"
     expect result.exit_code == 3 and result.stdout.contains(expected)
   })
 }
+
+test "a leak in a cycle is reported even if it's always replaced before it's read" with scenarios {
+  input = """
+    network Home \{ originate ::/0 }
+    network A \{ import \{ if from B then prefer 200 } }
+    network B \{ import \{ if from D then prefer 200 } }
+    network C \{ import \{ if path is [B Home] then prefer 200 } }
+    network D
+    link Home to A, B, C; link A to B, C; link C to B, D; link D peer of A, B
+    """
+  expected = """
+      Leak: D passes a route from its peer A to its peer B
+        B admits [D A Home] (preference 200)
+          D export: no clause applies
+          B import, line 3: if from D then prefer 200
+      Leak: D passes a route from its peer B to its peer A
+        A would admit [D B Home], but it's replaced before it's read
+          D export: no clause applies
+
+      Waiting after step 22, and again after step 52:
+    """
+  with_parley(() => {
+    result = run_command("-", input: input)
+    expect result.exit_code == 3 and result.stdout.contains(expected)
+    expect result.stdout.contains("    D -> A: announce [D B Home]\n    D -> B: ")
+  })
+}
