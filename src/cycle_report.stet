@@ -2,7 +2,7 @@
 import ./decision { Choice }
 import ./exchange { Exchange }
 import ./hearings { Hearing, hear }
-import ./leaks { Leak, leak_in, print_leaks }
+import ./leaks { Leak, is_leak, leak_in, print_leaks }
 import ./routes { NetworkId }
 import ./runs { Run }
 import ./topology { Topology }
@@ -49,7 +49,22 @@ fn print_stops(topology: Topology, name: Str, stops: [Stop], is_brief: Bool) {
   }
 }
 
+// Each leak that's being announced has an entry.
+spec fn Survey.has_leaks_of(self, exchange: Exchange) -> Bool {
+  every id, session in exchange.topology.sessions {
+    if is_leak(exchange, id) {
+      exchange.state.told[id]?.path.get(1) is some(source)
+        and @leaks.has((session.from, session.to, source))
+    }
+  }
+}
+
 fn survey_cycle(start: Run, period: Int) -> Survey {
+  // No leak is missed, at whichever step of the cycle it's announced.
+  claim every step in 0..period {
+    if after(start, step) is some(run) { result.has_leaks_of(run.exchange) }
+  }
+
   topology = start.exchange.topology.value
   var run = start
 
