@@ -11,8 +11,6 @@
   a very long way off, and there's no limit unless `--max-steps` sets one.
 - **What is a leak?** The spec doesn't say. Here it's a route that a network learned from a peer or
   a provider and announces to a peer or a provider (types 1 to 4 of RFC 7908).
-- **In a cycle, is it a leak if the message is replaced before it's read?** Here it isn't, since the
-  receiver never sees it, though it may be listed among the waiting messages.
 
 ## Rules that must always hold
 1. No network accepts a path that already contains itself, whatever its policy says.
@@ -21,7 +19,7 @@
 3. Oscillation is claimed only when the whole state, including queued messages, repeats exactly.
 4. Messages are delivered in the stated order, so the same file always gives the same report.
 5. The clauses that the report names are the ones that acted on that route.
-6. Every leak in a settled network is reported, and nothing else is called a leak.
+6. Every leak in a settled network or in a cycle is reported, and nothing else is called a leak.
 7. A mistake in the file is refused with its line and column, and nothing is run.
 
 ## Other rules
@@ -40,6 +38,8 @@
 - Leaks are reported in a settled state or in a cycle, and not if they pass on the way there.
 - A cycle shows each of a network's choices once, and a leak once for each leaker, source and
   receiver. Each has the route and the clauses that it first has in the cycle.
+- A leak that's announced in a cycle, but always replaced before it's read, is listed after the
+  others, with what its receiver would have done.
 - The reasons for a choice leave out paths that contain the network. `--trace` shows them.
 - With several verdicts, the exit code is the first of 3, 4, 1 and 0 that applies.
 - A repeat may not be noticed until about three times as many steps have run, so `--max-steps` can

@@ -105,7 +105,8 @@ that return, so they don't show that a run ends, or that it never panics.
   export program and the receiver's import program. By themselves they'd give the same result. In a
   settled network, a choice matches the clauses of its own route and no other's.
 - **Leaks.** In a settled network, every leak is found once, and nothing else is. That leaves out a
-  route whose receiver is already on its path.
+  route whose receiver is already on its path. In a cycle, no leak is missed, at whichever step it's
+  announced.
 - **Events.** Applying one changes the link, in both directions, or the origin that it names, and no
   other.
 - **Mistakes.** Once the parser finds one, nothing is run, no report is printed and the exit code is 2.
@@ -116,7 +117,8 @@ Where the proofs stop, so that these are only tested:
   links, origins, order and events to the simulator.
 - What each condition and action does. The proofs about policies take those as they're written.
 - Turning what was found into text, and combining several verdicts into one exit code.
-- In a cycle, gathering the choices, clauses and leaks, and that it's the first and shortest cycle.
+- In a cycle, gathering the choices and clauses, that nothing else is called a leak, which route a
+  leak is shown with, and that it's the first and shortest cycle.
 - Which networks' traffic a leak draws, and the reason given for passing over an offer.
 - That a verdict is reached.
 

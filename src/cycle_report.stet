@@ -2,10 +2,10 @@
 import ./decision { Choice }
 import ./exchange { Exchange }
 import ./hearings { Hearing, hear }
-import ./leaks { Leak, is_leak, leak_in, print_leaks }
+import ./leaks { Leak, is_leak, leak_at, leak_in, print_leaks }
 import ./routes { NetworkId }
 import ./runs { Run }
-import ./topology { Topology }
+import ./topology { SessionId, Topology }
 import ./trace
 import ./verdicts { after }
 import ./wording { choice_text, print_clauses }
@@ -51,12 +51,14 @@ fn print_stops(topology: Topology, name: Str, stops: [Stop], is_brief: Bool) {
 
 // Each leak that's being announced has an entry.
 spec fn Survey.has_leaks_of(self, exchange: Exchange) -> Bool {
-  every id, session in exchange.topology.sessions {
-    if is_leak(exchange, id) {
-      exchange.state.told[id]?.path.get(1) is some(source)
-        and @leaks.has((session.from, session.to, source))
-    }
-  }
+  every id in 0..exchange.topology.sessions.size { @covers(exchange, id) }
+}
+
+spec fn Survey.covers(self, exchange: Exchange, id: SessionId) -> Bool {
+  session = exchange.topology.sessions[id]
+  not is_leak(exchange, id)
+    or (exchange.state.told[id]?.path.get(1) is some(source)
+      and @leaks.has((session.from, session.to, source)))
 }
 
 fn survey_cycle(start: Run, period: Int) -> Survey {
@@ -84,6 +86,7 @@ fn survey_cycle(start: Run, period: Int) -> Survey {
     for network in readers { survey.note_choice(run.exchange, network, heard) }
   }
 
+  survey.add_unread_leaks(start, period)
   survey
 }
 
@@ -101,7 +104,45 @@ fn Survey.note_choice(edit self, exchange: Exchange, network: NetworkId, heard: 
 }
 
 fn Survey.note_leak(edit self, hearing: Hearing?) {
-  leak = leak_in(hearing else return) else return
+  @add_leak(leak_in(hearing else return) else return)
+}
+
+// Goes round again, once the leaks that are read have been noted, to find those that never are.
+fn Survey.add_unread_leaks(edit self, start: Run, period: Int) {
+  claim every step in 0..period {
+    if after(start, step) is some(run) { @has_leaks_of(run.exchange) }
+  }
+
+  topology = start.exchange.topology.value
+  var run = start
+  @note_unread(run.exchange, List.filled_by(topology.sessions.size, id => id))
+  for done in 0..period {
+    invariant after(start, done) == run and run.exchange.topology == start.exchange.topology
+    invariant @has_leaks_of(run.exchange)
+    invariant every step in 0..done {
+      if after(start, step) is some(was) { @has_leaks_of(was.exchange) }
+    }
+
+    // Only a network that changes its choice has anything new to announce.
+    changed = run.step_and_compare()
+    @note_unread(run.exchange, changed.flat_map(network => topology.outgoing[network]))
+  }
+}
+
+fn Survey.note_unread(edit self, exchange: Exchange, ids: [SessionId]) {
+  claim every id in ids {
+    id < exchange.topology.sessions.size and @covers(exchange, id)
+  }
+
+  claim every key, _ in old @leaks { @leaks.has(key) }
+
+  for id in ids {
+    leak = leak_at(exchange, id) else continue
+    @add_leak(Leak { ..leak, is_read: false })
+  }
+}
+
+fn Survey.add_leak(edit self, take leak: Leak) {
   key = (leak.hearing.session.from, leak.hearing.session.to, leak.source.id)
   if not @leaks.has(key) { @leaks[key] = leak }
 }

@@ -30,15 +30,22 @@ pub type Exchange {
   claim has_told_all(@state, @topology.value, @prefix)
   claim every method { @topology == old @topology and @prefix == old @prefix }
 
-// What holds even in the middle of a step. No offer contains its receiver, and an offer is only out
-// of date while a message is waiting to replace it.
+// What holds even in the middle of a step. A path starts with its sender, no offer contains its
+// receiver, and an offer is only out of date while a message is waiting to replace it.
 pub spec fn is_sound(state: State, topology: Topology, prefix: addr.Net) -> Bool {
   state.is_origin.size == state.choices.size == topology.networks.size
     and state.is_waiting.size == state.told.size == state.offers.size == topology.sessions.size
     and state.is_cut.size == topology.sessions.size
     and state.waiting_count == state.is_waiting.count(is_waiting => is_waiting)
     and (every id, session in topology.sessions {
-      if state.offers[id] is some(offer) { not offer.route.path.has(session.to) }
+      if state.told[id] is some(route) { route.path.first() == session.from }
+    })
+    and (every id, session in topology.sessions {
+      if state.offers[id] is some(offer) {
+        offer.from == session.sender()
+          and offer.route.path.first() == session.from
+          and not offer.route.path.has(session.to)
+      }
     })
     and every id, session in topology.sessions {
       state.is_waiting[id]
@@ -83,6 +90,12 @@ pub spec fn has_delivered(was: Exchange, batch: [SessionId], now: State) -> Bool
       is_unread = was.state.is_waiting[id] and not batch.has(id)
       now.is_waiting[id] == (is_unread or now.told[id] != was.state.told[id])
     }
+}
+
+pub spec fn is_reader(topology: Topology, batch: [SessionId], network: NetworkId) -> Bool {
+  any id in batch {
+    id < topology.sessions.size and topology.sessions[id].to == network
+  }
 }
 
 // Starts with no origin, so nobody has a route.
@@ -144,6 +157,11 @@ pub fn Exchange.set_cut(edit self, id: SessionId, is_cut: Bool) {
 pub fn Exchange.deliver(edit self, batch: [SessionId]) -> List<SessionId> {
   claim has_delivered(old self, batch, @state)
 
+  // A network that reads nothing keeps its choice.
+  claim every network, choice in @state.choices {
+    choice == (old @state.choices)[network] or is_reader(@topology.value, batch, network)
+  }
+
   // They're listed by sender, and then by receiver.
   claim is_ascending(result) and every id in result { id < @topology.sessions.size }
   claim every id, is_waiting in @state.is_waiting {
@@ -157,6 +175,8 @@ pub fn Exchange.deliver(edit self, batch: [SessionId]) -> List<SessionId> {
       has_chosen(@state, @topology.value, network) or receivers.has(network)
     }
 
+    invariant every network in receivers { is_reader(@topology.value, batch, network) }
+    invariant @state.choices == was.choices
     invariant @state.told == was.told
       and @state.is_origin == was.is_origin
       and @state.is_cut == was.is_cut
@@ -171,11 +191,16 @@ pub fn Exchange.deliver(edit self, batch: [SessionId]) -> List<SessionId> {
   receivers.sort()
   receivers.dedup()
   prove is_ascending(receivers)
+  prove every network in receivers { is_reader(@topology.value, batch, network) }
   spec heard = @state
   prove has_delivered(old self, batch, heard)
   for at, network in receivers {
     invariant every other in 0..@topology.networks.size {
       has_chosen(@state, @topology.value, other) or receivers[at..].has(other)
+    }
+
+    invariant every other, choice in @state.choices {
+      choice == was.choices[other] or receivers.has(other)
     }
 
     // Each network speaks only once, so no message is changed and then changed back.

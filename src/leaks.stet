@@ -10,6 +10,7 @@ pub data Leak {
   hearing: Hearing,
   source: Neighbor,
   followers: List<NetworkId> = [],  // the networks whose settled paths take the leak
+  is_read: Bool = true,  // false if, in a cycle, a newer message always replaces it first
 }
 
 table is_unpaid(role: Role) -> Bool {
@@ -42,12 +43,13 @@ pub spec fn is_leak(exchange: Exchange, id: SessionId) -> Bool {
     }
 }
 
-fn leak_at(exchange: Exchange, id: SessionId) -> Leak? {
-  proved require exchange.is_settled()
+pub fn leak_at(exchange: Exchange, id: SessionId) -> Leak? {
   claim (result is not none) == is_leak(exchange, id)
   claim if result is some(leak) {
     hear(exchange, id) == leak.hearing and leak.hearing.source == leak.source
   }
+
+  claim if result is some(leak) { exchange.state.told[id]?.path.get(1) == leak.source.id }
 
   leak_in(try hear(exchange, id))
 }
@@ -131,10 +133,15 @@ pub fn print_leaks(topology: Topology, leaks: [Leak], is_brief: Bool) {
 
 fn print_effect(topology: Topology, leak: Leak) {
   hearing = leak.hearing
-  verb = if hearing.fate is :rejected { "rejects" } else { "admits" }
-  Console.print(
-    "    {topology.name(hearing.session.to)} {verb} {route_text(topology, hearing.route)}"
-  )
+  receiver = topology.name(hearing.session.to)
+  verb = if hearing.fate is :rejected { "reject" } else { "admit" }
+  route = route_text(topology, hearing.route)
+  if leak.is_read {
+    Console.print("    {receiver} {verb}s {route}")
+  } else {
+    Console.print("    {receiver} would {verb} {route}, but it's replaced before it's read")
+  }
+
   if hearing.export_clauses.is_empty() {
     Console.print("      {topology.name(hearing.session.from)} export: no clause applies")
   }

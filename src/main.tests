@@ -314,9 +314,11 @@ test "a leak whose path changes in a cycle is shown once, as it is at the start"
 }
 
 test "a leak in a cycle is reported even if it's always replaced before it's read" with scenarios {
+  is_wary = each(false, true)
+  filter = if is_wary { "if path is [D B Home] then reject" } else { "" }
   input = """
     network Home \{ originate ::/0 }
-    network A \{ import \{ if from B then prefer 200 } }
+    network A \{ import \{ if from B then prefer 200; {filter} } }
     network B \{ import \{ if from D then prefer 200 } }
     network C \{ import \{ if path is [B Home] then prefer 200 } }
     network D
@@ -328,9 +330,9 @@ test "a leak in a cycle is reported even if it's always replaced before it's rea
           D export: no clause applies
           B import, line 3: if from D then prefer 200
       Leak: D passes a route from its peer B to its peer A
-        A would admit [D B Home], but it's replaced before it's read
+        A would {if is_wary { "reject" } else { "admit" }} [D B Home], but it's replaced before it's read
           D export: no clause applies
-
+    {if is_wary { "      A import, line 2: {filter}\n" } else { "" }}
       Waiting after step 22, and again after step 52:
     """
   with_parley(() => {

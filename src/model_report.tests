@@ -35,7 +35,13 @@ fn clauses_text(world: World, now: Snapshot, from: Int, to: Int) -> Text {
 }
 
 // Returns the heading and the details, if what `from` has said to `to` is a leak.
-fn leak_text(world: World, now: Snapshot, from: Int, to: Int) -> (Text, Text)? {
+fn leak_text(
+  world: World,
+  now: Snapshot,
+  from: Int,
+  to: Int,
+  is_read: Bool = true,
+) -> (Text, Text)? {
   sent = try now.said.get((from, to))
   source = try sent.path.get(1)
   (before, beyond) = (world.roles[(source, from)], world.roles[(to, from)])
@@ -44,7 +50,13 @@ fn leak_text(world: World, now: Snapshot, from: Int, to: Int) -> (Text, Text)? {
 
   (offer, is_admitted, _) = world.imported(sent, from, to)
   clauses = clauses_text(world, now, from, to)
-  var details = "    N{to} {if is_admitted { "admits" } else { "rejects" }} {shown(offer)}\n"
+  var details = match (is_read, is_admitted) {
+    (true, true) => "    N{to} admits {shown(offer)}\n"
+    (true, false) => "    N{to} rejects {shown(offer)}\n"
+    (false, true) => "    N{to} would admit {shown(offer)}, but it's replaced before it's read\n"
+    (false, false) => "    N{to} would reject {shown(offer)}, but it's replaced before it's read\n"
+  }
+
   if not clauses.contains(" export, ") { details += "      N{from} export: no clause applies\n" }
   (
     "  Leak: N{from} passes a route from its {before} N{source} to its {beyond} N{to}\n",
@@ -159,7 +171,7 @@ fn choices_in_cycle(world: World, cycle: [Snapshot], network: Int) -> Text {
 }
 
 // First come the leaks that have been read when the cycle starts, and then each new one as it's
-// read.
+// read. Last come any that are announced and never read.
 fn leaks_in_cycle(world: World, cycle: [Snapshot]) -> Text {
   var readings =
     world.roles.keys().sorted().map(link => (link, last_reading(world, cycle, 0, link)))
@@ -169,6 +181,13 @@ fn leaks_in_cycle(world: World, cycle: [Snapshot]) -> Text {
   for (link, now) in readings {
     (heading, details) = leak_text(world, now, link.0, link.1) else continue
     if not leaks.has(heading) { leaks[heading] = details }
+  }
+
+  for now in cycle {
+    for (from, to) in world.roles.keys().sorted() {
+      (heading, details) = leak_text(world, now, from, to, is_read: false) else continue
+      if not leaks.has(heading) { leaks[heading] = details }
+    }
   }
 
   text = leaks.map((heading, details) => heading + details).join("")

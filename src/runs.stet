@@ -1,5 +1,5 @@
 // Delivers an exchange's messages in the stated order, one step at a time.
-import ./exchange { Exchange, has_delivered, lists_exactly }
+import ./exchange { Exchange, has_delivered, is_reader, lists_exactly }
 import ./queue { Queue, is_distinct }
 import ./routes { NetworkId }
 import ./scenario { Order }
@@ -86,6 +86,10 @@ pub fn Run.next_batch(self) -> List<SessionId> {
 
 // Returns the networks that read a message in the next step, in declaration order.
 pub fn Run.next_readers(self) -> List<NetworkId> {
+  claim every network in 0..@exchange.topology.networks.size {
+    result.has(network) == is_reader(@exchange.topology.value, @next_batch(), network)
+  }
+
   var readers = @next_batch().map(id => @exchange.topology.sessions[id].to)
   readers.sort()
   readers.dedup()
@@ -103,6 +107,10 @@ pub fn Run.waiting(self) -> List<SessionId> {
 pub fn Run.step(edit self) {
   claim has_delivered(old @exchange, (old self).next_batch(), @exchange.state)
   claim @exchange.topology == old @exchange.topology and @exchange.prefix == old @exchange.prefix
+  claim every network, choice in @exchange.state.choices {
+    choice == (old @exchange.state.choices)[network]
+      or is_reader(@exchange.topology.value, (old self).next_batch(), network)
+  }
 
   // The rest of a queue keeps its order, and new messages go behind it. A turn passes to the next
   // network that has a message.
@@ -126,6 +134,17 @@ pub fn Run.step(edit self) {
     :rounds => {}
     :turns(at, turns) => at = next_reader(@exchange, turns, at + 1)
   }
+}
+
+// Takes a step, and returns the networks that have changed their choice, in declaration order.
+pub fn Run.step_and_compare(edit self) -> List<NetworkId> {
+  claim every network, choice in @exchange.state.choices {
+    result.has(network) == (choice != (old @exchange.state.choices)[network])
+  }
+
+  earlier = @next_readers().map(id => (id, @exchange.state.choices[id]))
+  @step()
+  earlier.filter(((id, choice)) => @exchange.state.choices[id] != choice).map(it => it.0)
 }
 
 // Goes round from `start` to the first network that has a message, or returns 0 if none has.

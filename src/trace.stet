@@ -16,13 +16,9 @@ pub fn print_steps(start: Run, done: Int, count: Int) {
       Console.print("    {message_text(run.exchange, id)}{refusal(run.exchange, id)}")
     }
 
-    earlier = run.next_readers().map(id => (id, run.exchange.state.choices[id]))
-    run.step()
-    for (id, old_choice) in earlier {
+    for id in run.step_and_compare() {
       choice = run.exchange.state.choices[id]
-      if choice != old_choice {
-        Console.print("    {topology.name(id)} now {choice_text(topology, choice)}")
-      }
+      Console.print("    {topology.name(id)} now {choice_text(topology, choice)}")
     }
   }
 }
