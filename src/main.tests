@@ -341,3 +341,21 @@ test "a leak in a cycle is reported even if it's always replaced before it's rea
     expect result.stdout.contains("    D -> A: announce [D B Home]\n    D -> B: ")
   })
 }
+
+test "a trace has the cycle's messages, even in a brief report" with scenarios {
+  expected = """
+      Step 3
+        A -> Home: announce [A B Home], dropped as a loop
+        A -> B: announce [A B Home], dropped as a loop
+        B -> Home: announce [B A Home], dropped as a loop
+        B -> A: announce [B A Home], dropped as a loop
+        A now chooses [Home]
+        B now chooses [Home]
+
+    """
+  with_parley(() => {
+    result = run_command("disagree --brief --trace")
+    expect result.exit_code == 3 and result.stdout.ends_with(expected)
+    expect not result.stdout.contains("import, line")
+  })
+}
