@@ -244,3 +244,33 @@ test "reports match the model's with any options" (seed: Int, options: Options) 
   set_time_limit(120s)
   scenarios.run(main.main, autostart: false, () => { _ = check_scenario(seed, options) })
 }
+
+test "a trace has every step that a verdict counts, once and in order" with scenarios {
+  set_time_limit(120s)
+  arguments = each("- --trace", "- --trace --brief")
+  scenarios.run(main.main, autostart: false, () => {
+    var cycles = 0
+    for seed in 0..200 {
+      var rng = random.new(seed), lines = List<Text>()
+      _ = random_scenario(edit rng, edit lines)
+
+      var counted = List<Int>(), shown = List<Int>()
+      for line in run_command(arguments, input: lines.join("\n")).stdout.lines() {
+        if line.strip_prefix("  Step ") is some(step) { shown.push(first_number(step)) }
+        if line.contains("oscillates") { cycles += 1 }
+        total = line.cut_text(" settles after ").1
+          else line.cut_text(" comes back after step ").1
+          else continue
+        for step in 1..=first_number(total) { counted.push(step) }
+      }
+
+      expect shown == counted
+    }
+
+    expect cycles >= 5
+  })
+}
+
+fn first_number(text: Str) -> Int {
+  text.cut(' ').0.trim_suffix(".").to_int() else panic("it starts with a number")
+}
