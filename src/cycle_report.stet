@@ -18,8 +18,8 @@ data Survey {
   leaks: Map<(NetworkId, NetworkId, NetworkId), Leak> = Map(),  // by leaker, receiver and source
 }
 
-// `start` is the first state that repeats, which came after `done` steps.
-pub fn print_cycle(start: Run, done: Int, period: Int, is_brief: Bool) {
+// `start` is the first state that repeats.
+pub fn print_cycle(start: Run, period: Int, is_brief: Bool) {
   proved require period >= 1 and after(start, period) == start
 
   topology = start.exchange.topology.value
@@ -29,7 +29,11 @@ pub fn print_cycle(start: Run, done: Int, period: Int, is_brief: Bool) {
   }
 
   print_leaks(topology, survey.leaks.values(), is_brief)
-  if is_brief { return }
+}
+
+// `start` is the first state that repeats, which came after `done` steps.
+pub fn print_messages(start: Run, done: Int, period: Int) {
+  proved require period >= 1 and after(start, period) == start
 
   Console.print("\n  Waiting after step {done}, and again after step {done + period}:")
   for id in start.waiting() {

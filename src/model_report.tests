@@ -263,5 +263,12 @@ fn stage_text(world: World, history: [Snapshot], options: Options) -> Text {
   }
 
   text += "\n{world.prefix} {verdict}.\n"
-  text + if options.is_brief { without_reasons(details) } else { details }
+  if not options.is_brief { return text + details }
+
+  text += without_reasons(details)
+  if options.is_traced and details.cut_text("\n  Waiting after").1 is some(messages) {
+    text += "\n  Waiting after{messages}"
+  }
+
+  text
 }

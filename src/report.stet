@@ -134,7 +134,11 @@ fn print_verdict(verdict: Verdict, settings: Settings) -> Finding {
     :oscillates(period) => {
       repeat = "comes back after step {verdict.steps + period}"
       Console.print("\n{prefix} oscillates: the whole state after step {verdict.steps} {repeat}.")
-      cycle_report.print_cycle(verdict.run, verdict.steps, period, settings.is_brief)
+      cycle_report.print_cycle(verdict.run, period, settings.is_brief)
+      if settings.is_traced or not settings.is_brief {
+        cycle_report.print_messages(verdict.run, verdict.steps, period)
+      }
+
       :oscillation
     }
     :undecided => {
