@@ -359,3 +359,11 @@ test "a trace has the cycle's messages, even in a brief report" with scenarios {
     expect not result.stdout.contains("import, line")
   })
 }
+
+test "a comment can't hide the lines after a lone carriage return" with scenarios {
+  input = "network A \{ originate ::/0 }  # café\rnetwork B; link A to B\r"
+  with_parley(() => {
+    expect run_command("-", input: input)
+      == CommandResult { exit_code: 2, stderr: "parley: -:1:37: unexpected character U+000D\n" }
+  })
+}
