@@ -125,3 +125,18 @@ test "a stray character is refused at its own line and column" {
     }
   }
 }
+
+test "no kind of line break makes a line vanish" {
+  line_break: Str = each("\n", "\r\n", "\r", "\u{85}", "\u{2028}", "\u{2029}")
+  ending: Str = each("", " #", " # é")
+  lines = sample.lines()
+  for at in 1..lines.size {
+    text = "{lines[..at].join("\n")}{ending}{line_break}{lines[at..].join("\n")}"
+    if line_break.ends_with("\n") {
+      expect parse(text) == parse(sample)
+    } else {
+      column = "{lines[at - 1]}{ending}".char_count() + 1
+      expect refusal(text).starts_with("{at}:{column}: unexpected character")
+    }
+  }
+}
