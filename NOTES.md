@@ -47,4 +47,5 @@
 - A number is from 0 to 4,294,967,295. A condition may nest 1,000 deep, counting its innermost test.
   A named policy can't `use` another. No network may be called `self`, `customer`, `peer` or
   `provider`.
+- A line ends with LF or CR LF. A lone CR, U+0085, U+2028 or U+2029 is a mistake, even in a comment.
 - A file in which nothing is ever originated is refused.

@@ -56,19 +56,36 @@ fn split_line(text: Str, line: Int, edit all: List<Token>) {
     column = start + 1
     next = scanner.peek() else '#'
     if next == '#' {
+      check_comment(scanner.rest, line, column)
       return all.push(Token { kind: :line_end, text: "", line, column })
     }
 
     is_word = not scanner.eat_while(word_bytes).is_empty()
     if not is_word {
-      symbol = symbols.first_where(it => scanner.rest.starts_with(it))
-        else fail Mistake { line, column, message: "unexpected character {describe(next)}" }
+      symbol =
+        symbols.first_where(it => scanner.rest.starts_with(it)) else fail stray(next, line, column)
       _ = scanner.eat(symbol)
     }
 
     kind: Kind = if is_word { :word } else { :symbol }
     all.push(Token { kind, text: text[start..scanner.offset()], line, column })
   }
+}
+
+// An editor may show these as line breaks, and what follows them wouldn't look like a comment.
+fn check_comment(comment: Str, line: Int, start: Int) {
+  var column = start
+  for character in comment.chars {
+    if character is '\r' | '\u{85}' | '\u{2028}' | '\u{2029}' {
+      fail stray(character, line, column)
+    }
+
+    column += 1
+  }
+}
+
+fn stray(character: Char, line: Int, column: Int) -> Mistake {
+  Mistake { line, column, message: "unexpected character {describe(character)}" }
 }
 
 fn describe(character: Char) -> Text {
