@@ -65,3 +65,15 @@ count out "B has no route" 1
 nested 10000
 run 2 nested
 count err "nested too deeply" 1
+
+# So much prepending that the length needs more than 64 bits.
+awk 'BEGIN {
+  printf "policy far { "
+  for (i = 1; i < 47000; i++) printf "prepend 4294967295, "
+  print "prepend 4294967295 }; network B; link A to B"
+  print "network A { originate ::/0; export {"
+  for (i = 0; i < 47000; i++) print "use far"
+  print "} }"
+}' > far
+run 0 far --brief
+count out "B chooses [A] (length 9487582754655000001)" 1
