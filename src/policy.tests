@@ -58,3 +58,16 @@ test "a clause sees what earlier ones did, and accept or reject ends the program
   expect ruling.is_accepted == (ending != :reject)
   expect ruling.clauses.map(it => it.line) == if ending == :go_on { [2, 3, 4] } else { [2, 3] }
 }
+
+test "prepending adds exactly, however long the path already is" (earlier: Int, hops: List<u32>) {
+  padding = earlier & Int.max_value()
+  program: Program = [
+    clause(1, :all_of([]), hops.map(count => Action.prepend(count)), :go_on),
+    clause(2, :compare(:length, :above, u32.max_value()), [], :reject),
+  ]
+
+  ruling = run(program, sample_context(), Route { path: [0], padding })
+  length = i128(padding) + hops.sum(count => Int(count)) + 1
+  expect i128(ruling.route.length()) == length
+  expect ruling.is_accepted == (length <= u32.max_value())
+}
