@@ -125,7 +125,7 @@ fn Who.includes(self, neighbor: Neighbor) -> Bool {
   }
 }
 
-fn Comparison.holds(self, left: Int, right: Int) -> Bool {
+fn Comparison.holds(self, left: i128, right: i128) -> Bool {
   match self {
     :below => left < right
     :at_most => left <= right

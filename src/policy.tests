@@ -68,6 +68,6 @@ test "prepending adds exactly, however long the path already is" (earlier: Int, 
 
   ruling = run(program, sample_context(), Route { path: [0], padding })
   length = i128(padding) + hops.sum(count => Int(count)) + 1
-  expect i128(ruling.route.length()) == length
+  expect ruling.route.length() == length
   expect ruling.is_accepted == (length <= u32.max_value())
 }

@@ -12,12 +12,12 @@ pub const default_preference: u32 = 100
 
 pub data Route {
   path: List<NetworkId>,                 // from the announcing network to the origin
-  padding: Int = 0,                      // the hops that `prepend` has added
+  padding: i128 = 0,                     // the hops that `prepend` has added, which can pass 2^63
   tags: List<Text> = [],                 // sorted, so that equal sets of tags compare equal
   preference: u32 = default_preference,  // private to one network
 }
 
-pub fn Route.length(self) -> Int { @path.size + @padding }
+pub fn Route.length(self) -> i128 { @path.size + @padding }
 
 pub fn Route.add_tag(edit self, tag: Str) {
   if not @tags.has(tag) {
