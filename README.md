@@ -108,7 +108,7 @@ that return, so they don't show that a run ends, or that it never panics.
   route whose receiver is already on its path. In a cycle, no leak is missed, at whichever step it's
   announced.
 - **Events.** Applying one changes the link, in both directions, or the origin that it names, and no
-  other.
+  other. It delivers no message, and nobody loses an offer until the news is read.
 - **Mistakes.** Once the parser finds one, nothing is run, no report is printed and the exit code is 2.
 
 Where the proofs stop, so that these are only tested:

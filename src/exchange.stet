@@ -92,6 +92,15 @@ pub spec fn has_delivered(was: Exchange, batch: [SessionId], now: State) -> Bool
     }
 }
 
+// Nothing has been read. A message waits if it's new or was waiting already.
+pub spec fn has_read_nothing(was: State, now: State) -> Bool {
+  now.offers == was.offers
+    and now.is_waiting.size == now.told.size == was.is_waiting.size == was.told.size
+    and every id, is_waiting in now.is_waiting {
+      is_waiting == (was.is_waiting[id] or now.told[id] != was.told[id])
+    }
+}
+
 pub spec fn is_reader(topology: Topology, batch: [SessionId], network: NetworkId) -> Bool {
   any id in batch {
     id < topology.sessions.size and topology.sessions[id].to == network
@@ -137,6 +146,7 @@ pub fn Exchange.waiting(self) -> List<SessionId> {
 pub fn Exchange.set_origin(edit self, network: NetworkId, is_origin: Bool) {
   claim @state.is_origin == (old @state.is_origin).with_item_at(network, is_origin)
   claim @state.is_cut == old @state.is_cut
+  claim has_read_nothing(old @state, @state)
 
   var sent = List<SessionId>()
   @state.is_origin[network] = is_origin
@@ -147,6 +157,7 @@ pub fn Exchange.set_origin(edit self, network: NetworkId, is_origin: Bool) {
 pub fn Exchange.set_cut(edit self, id: SessionId, is_cut: Bool) {
   claim @state.is_cut == (old @state.is_cut).with_item_at(id, is_cut)
   claim @state.is_origin == old @state.is_origin
+  claim has_read_nothing(old @state, @state)
 
   @state.is_cut[id] = is_cut
   _ = @state.speak(@topology.value, @prefix, id)

@@ -1,7 +1,7 @@
 // Runs each prefix of a scenario, and prints what came of it.
 import system { Stdout }
 import ./cycle_report
-import ./exchange { Exchange }
+import ./exchange { Exchange, has_read_nothing }
 import ./leaks { is_leak, print_leaks, settled_leaks }
 import ./runs { Run }
 import ./scenario { Change, Scenario }
@@ -77,6 +77,9 @@ fn apply(change: Change, edit exchange: Exchange) {
       exchange.state.is_cut[id] == if is_named { is_cut } else { was.is_cut[id] }
     }
   }
+
+  // Its news waits for the stated order, and nobody forgets what they've heard.
+  claim has_read_nothing(was, exchange.state)
 
   match change {
     :origin(network, _, is_origin) => exchange.set_origin(network, is_origin)
