@@ -38,12 +38,15 @@ pub fn hear(exchange: Exchange, id: SessionId) -> Hearing? {
       and if chosen is :learned(offer) { it.source == offer.from } else { it.source is none }
   }
 
-  // The export clauses are those that acted on the sender's choice.
+  // The export clauses are those that acted on the sender's choice. A route that the receiver's
+  // program never sees is as they left it.
   claim if result is some(it) {
     export_ruling(exchange.topology.networks[link.from], exchange.prefix, link, chosen)
         is some(ruling)
       and it.export_clauses == ruling.clauses
       and (it.fate == :looped) == ruling.route.path.has(link.to)
+      and (it.fate is :admitted | :rejected
+        or it.route == Route { ..ruling.route, preference: default_preference })
   }
 
   // The import clauses are those that act on the message that was really sent, if there was one.
