@@ -16,6 +16,8 @@ table opposite(role: Role) -> Role {
 }
 
 pub fn Session.reversed(self) -> Session {
+  claim result.sender() == @receiver() and result.receiver() == @sender()
+
   Session { from: @to, to: @from, sender_role: opposite(@sender_role) }
 }
 
@@ -69,6 +71,16 @@ pub spec fn is_index(lists: [List<SessionId>], ends: [NetworkId], network_count:
 
 // `links` has one session of each link. Each network's neighbors end up in declaration order.
 pub fn Topology.new(take networks: List<Network>, links: [Session]) -> Topology {
+  // Each link runs both ways, its ends agree on what they are to each other, and there's no other.
+  claim result.networks == old networks
+  claim every link in links {
+    result.sessions.has(link) and result.sessions.has(link.reversed())
+  }
+
+  claim every session in result.sessions {
+    any link in links { session == link or session == link.reversed() }
+  }
+
   var sessions = links + links.map(link => link.reversed())
   sessions.sort_by(session => (session.from, session.to))
   for at in 1..sessions.size {
