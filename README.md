@@ -104,6 +104,8 @@ that return, so they don't show that a run ends, or that it never panics.
 - **Clauses.** Those found for a route are all the ones that acted on it, in order, in the sender's
   export program and the receiver's import program. By themselves they'd give the same result. In a
   settled network, a choice matches the clauses of its own route and no other's.
+- **Patterns.** The matcher says that a path fits a pattern exactly when it does, with `?` and `*` as
+  above.
 - **Leaks.** In a settled network, every leak is found once, and nothing else is. That leaves out a
   route whose receiver is already on its path. In a cycle, no leak is missed, at whichever step it's
   announced.
@@ -115,7 +117,8 @@ Where the proofs stop, so that these are only tested:
 
 - Reading the file, which includes finding its mistakes and their lines and columns, and handing its
   links, origins, order and events to the simulator.
-- What each condition and action does. The proofs about policies take those as they're written.
+- What each condition and action does, apart from matching a pattern. The proofs about policies take
+  those as they're written.
 - Turning what was found into text, and combining several verdicts into one exit code.
 - In a cycle, gathering the choices and clauses, that nothing else is called a leak, which route a
   leak is shown with, and that it's the first and shortest cycle.
