@@ -367,3 +367,26 @@ test "a comment can't hide the lines after a lone carriage return" with scenario
       == CommandResult { exit_code: 2, stderr: "parley: -:1:37: unexpected character U+000D\n" }
   })
 }
+
+test "a leak that starts partway through a cycle is shown with its first route" with scenarios {
+  input = """
+    network Home \{ originate ::/0 }
+    network A
+    network B \{ import \{ if from C then prefer 200 } }
+    network C \{ import \{ if from D then prefer 200 } }
+    network D \{ import \{ if from B then prefer 200 } }
+    link Home to B, C, D; link B peer of A, C; link D to B, C
+    """
+  expected = """
+      Leak: B passes a route from its peer C to its peer A
+        A admits [B C Home]
+          B export: no clause applies
+
+      Waiting after step 2, and again after step 5:
+    """
+  with_parley(() => {
+    result = run_command("- --order rounds", input: input)
+    expect result.exit_code == 3 and result.stdout.contains(expected)
+    expect result.stdout.contains("    B -> A: announce [B C D Home]\n")
+  })
+}
