@@ -8,9 +8,15 @@
 - **May a queue grow forever?** Then a run could neither settle nor repeat. So a newer message
   replaces one that's still waiting on the same link, as it does in a router that paces its
   updates. That leaves finitely many states, and every run has a verdict in the end. That may be
-  a very long way off, and there's no limit unless `--max-steps` sets one.
+  a very long way off, and there's no limit unless `--max-steps` sets one. It also decides some
+  verdicts: examples/disagree.routes settles with `--order queue`, and would oscillate if every
+  message were delivered.
 - **What is a leak?** The spec doesn't say. Here it's a route that a network learned from a peer or
   a provider and announces to a peer or a provider (types 1 to 4 of RFC 7908).
+- **Should a leak that passes on the way to a verdict be reported?** Here it isn't, even if it draws
+  traffic for a while, so the exit code can be 0. `--trace` shows its messages, but doesn't mark them.
+- **In a cycle, should a leak be shown with each of its routes?** Here it has only its first, so the
+  report can say that the receiver rejects it, though a later route of the same leak is admitted.
 
 ## Rules that must always hold
 1. No network accepts a path that already contains itself, whatever its policy says.
@@ -21,6 +27,7 @@
 5. The clauses that the report names are the ones that acted on that route.
 6. Every leak in a settled network or in a cycle is reported, and nothing else is called a leak.
 7. A mistake in the file is refused with its line and column, and nothing is run.
+8. A verdict's exit code means that the whole report was written.
 
 ## Other rules
 - Networks that act in the same step do so in declaration order, and each sends to its neighbors in
@@ -35,13 +42,13 @@
   nothing, such as cutting a link twice, is a mistake in the file.
 - A leak is reported even if its receiver rejects it, but not if the receiver is already on its path.
   A `to` link is never part of a leak.
-- Leaks are reported in a settled state or in a cycle, and not if they pass on the way there.
 - A cycle shows each of a network's choices once, and a leak once for each leaker, source and
   receiver. Each has the route and the clauses that it first has in the cycle.
 - A leak that's announced in a cycle, but always replaced before it's read, is listed after the
   others, with what its receiver would have done.
 - The reasons for a choice leave out paths that contain the network. `--trace` shows them.
 - With several verdicts, the exit code is the first of 3, 4, 1 and 0 that applies.
+- Stopping a long search keeps the verdicts before it. A closed pipe ends the program with 141.
 - A repeat may not be noticed until about three times as many steps have run, so `--max-steps` can
   give up on a run that has already repeated.
 - A number is from 0 to 4,294,967,295. A condition may nest 1,000 deep, counting its innermost test.

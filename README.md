@@ -112,6 +112,8 @@ that return, so they don't show that a run ends, or that it never panics.
 - **Events.** Applying one changes the link, in both directions, or the origin that it names, and no
   other. It delivers no message, and nobody loses an offer until the news is read.
 - **Mistakes.** Once the parser finds one, nothing is run, no report is printed and the exit code is 2.
+- **Output.** What's been printed is flushed before each search and at the end. If the last flush
+  says that any was lost, the exit code is 101, whatever the verdict.
 
 Where the proofs stop, so that these are only tested:
 
