@@ -179,21 +179,10 @@ pub fn Exchange.deliver(edit self, batch: [SessionId]) -> List<SessionId> {
     result.has(id) == (is_waiting and (batch.has(id) or not (old @state.is_waiting)[id]))
   }
 
-  spec was = @state
   var receivers = List<NetworkId>(), sent = List<SessionId>()
-  for at, id in batch {
+  for id in batch {
     invariant every network in 0..@topology.networks.size {
       has_chosen(@state, @topology.value, network) or receivers.has(network)
-    }
-
-    invariant every network in receivers { is_reader(@topology.value, batch, network) }
-    invariant @state.choices == was.choices
-    invariant @state.told == was.told
-      and @state.is_origin == was.is_origin
-      and @state.is_cut == was.is_cut
-    invariant every other in 0..@topology.sessions.size {
-      @state.is_waiting[other] == (was.is_waiting[other] and not batch[..at].has(other))
-        and (batch[..at].has(other) or @state.offers[other] == was.offers[other])
     }
 
     if @state.receive(@topology.value, @prefix, id) { receivers.push(@topology.sessions[id].to) }
@@ -208,10 +197,6 @@ pub fn Exchange.deliver(edit self, batch: [SessionId]) -> List<SessionId> {
   for at, network in receivers {
     invariant every other in 0..@topology.networks.size {
       has_chosen(@state, @topology.value, other) or receivers[at..].has(other)
-    }
-
-    invariant every other, choice in @state.choices {
-      choice == was.choices[other] or receivers.has(other)
     }
 
     // Each network speaks only once, so no message is changed and then changed back.
