@@ -1,22 +1,7 @@
 # Notes
 
 ## Open questions about the spec
-- **Is "the whole state" one prefix's, or every prefix's together?** No policy can see one prefix
-  while it judges another, so each prefix is run alone, and gets a verdict of its own. Its whole
-  state is every network's offers and choice, what each last told each neighbor, the waiting
-  messages in their order, and whose turn it is.
-- **May a queue grow forever?** Then a run could neither settle nor repeat. So a newer message
-  replaces one that's still waiting on the same link, as it does in a router that paces its
-  updates. That leaves finitely many states, and every run has a verdict in the end. That may be
-  a very long way off, and there's no limit unless `--max-steps` sets one. It also decides some
-  verdicts: examples/disagree.routes settles with `--order queue`, and would oscillate if every
-  message were delivered.
-- **What is a leak?** The spec doesn't say. Here it's a route that a network learned from a peer or
-  a provider and announces to a peer or a provider (types 1 to 4 of RFC 7908).
-- **Should a leak that passes on the way to a verdict be reported?** Here it isn't, even if it draws
-  traffic for a while, so the exit code can be 0. `--trace` shows its messages, but doesn't mark them.
-- **In a cycle, should a leak be shown with each of its routes?** Here it has only its first, so the
-  report can say that the receiver rejects it, though a later route of the same leak is admitted.
+None.
 
 ## Rules that must always hold
 1. No network accepts a path that already contains itself, whatever its policy says.
@@ -28,14 +13,30 @@
 6. Every leak in a settled network or in a cycle is reported, and nothing else is called a leak.
 7. A mistake in the file is refused with its line and column, and nothing is run.
 8. A verdict's exit code means that the whole report was written.
+9. An expectation is said to hold only if it's true for every sender and every address, by the
+   settled choices at its point. Each packet shown really goes that way, and really offends.
+10. Once things settle, a packet that leaves its sender arrives, and visits no network twice.
+11. Expectations change nothing in the report above their section.
 
 ## Other rules
+- Each prefix is run alone, and gets a verdict of its own. Its "whole state" is every network's
+  offers and choice, what each last told each neighbor, the waiting messages in their order, and
+  whose turn it is.
+- A newer message replaces one that's still waiting on the same link, so every run has a verdict in
+  the end. That decides some verdicts: examples/disagree.routes settles with `--order queue`, and
+  would oscillate if every message were delivered.
+- There's no step limit unless `--max-steps` sets one, however far off the verdict is.
+- A leak is a route that a network learned from a peer or a provider and announces to a peer or a
+  provider (types 1 to 4 of RFC 7908).
+- A leak that passes on the way to a verdict isn't reported, even if it draws traffic for a while, so
+  the exit code can be 0. `--trace` shows its messages, but doesn't mark them.
 - Networks that act in the same step do so in declaration order, and each sends to its neighbors in
   declaration order. The order of the `link` lines doesn't matter.
 - A message that replaces a waiting one keeps its place in the queue, and is delivered even if it
   says what the receiver already knows.
-- Prefixes are reported in the order that an `originate` or an event first names them. A prefix
-  never competes with a shorter or a longer one.
+- Prefixes are reported in the order that an `originate` or an event first names them. An
+  expectation doesn't make its prefix run. A prefix only competes with a shorter or a longer one for
+  packets, and never when routes are chosen.
 - Steps are counted afresh after each event, and turns start again from the first network.
 - A cut link reaches each end as a withdrawal, which is delivered like any other message.
 - If a prefix doesn't settle, its remaining events are listed and not run. An event that would change
@@ -43,11 +44,21 @@
 - A leak is reported even if its receiver rejects it, but not if the receiver is already on its path.
   A `to` link is never part of a leak.
 - A cycle shows each of a network's choices once, and a leak once for each leaker, source and
-  receiver. Each has the route and the clauses that it first has in the cycle.
+  receiver. Each has the route and the clauses that it first has in the cycle. So the report can say
+  that a leak is rejected, though a later route of the same leak is admitted.
 - A leak that's announced in a cycle, but always replaced before it's read, is listed after the
   others, with what its receiver would have done.
 - The reasons for a choice leave out paths that contain the network. `--trace` shows them.
-- With several verdicts, the exit code is the first of 3, 4, 1 and 0 that applies.
+- With several verdicts, the exit code is the first of 3, 4, 5, 1 and 0 that applies.
+- An expectation's point goes by the order of the statements, even on one line. A prefix that hasn't
+  settled stays so at every later point. Until an event first originates a prefix, nobody has a
+  route for it.
+- A failure lists each offending sender once, in declaration order, with its lowest offending
+  address. An unknown lists each prefix responsible, in the report's order. `--brief` and `--trace`
+  change neither.
+- To a packet, an IPv4-mapped address such as `::ffff:10.0.0.1` is IPv6 and not IPv4.
+- An expectation with an unknown network or a sender listed twice is a mistake in the file. Its
+  words (`always`, `expect`, `not`, `to`, `reach`, `at` and `via`) may still name networks.
 - Stopping a long search keeps the verdicts before it. A closed pipe ends the program with 141.
 - A repeat may not be noticed until about three times as many steps have run, so `--max-steps` can
   give up on a run that has already repeated.
@@ -55,4 +66,4 @@
   A named policy can't `use` another. No network may be called `self`, `customer`, `peer` or
   `provider`.
 - A line ends with LF or CR LF. A lone CR, U+0085, U+2028 or U+2029 is a mistake, even in a comment.
-- A file in which nothing is ever originated is refused.
+- A file in which nothing is ever originated is refused, even if it has expectations.
