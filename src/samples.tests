@@ -11,10 +11,10 @@ pub const disagree = """
   link Home to A, B; link A to B
   """
 
-// Returns the first prefix's run, before its first step.
-pub fn start(text: Str) -> Run {
+// Returns the run of the prefix with this index, before its first step.
+pub fn start(text: Str, index: Size = 0) -> Run {
   scenario = parser.parse(text)
-  prefix = scenario.origins.keys()[0]
+  prefix = scenario.origins.keys()[index]
   var exchange = Exchange(Frozen.of(scenario.topology), prefix)
   for origin in scenario.origins[prefix] { exchange.set_origin(origin, true) }
   Run(exchange, scenario.order, scenario.turns)
