@@ -2,9 +2,10 @@
 import addr
 import ./clause_parser { Names, business_roles, read_clause, read_network, read_prefix, read_role }
 import ./event_parser { check_events, read_event }
+import ./expectation_parser { read_expectation }
 import ./policy { Clause, Condition, Program }
 import ./routes { NetworkId, Role }
-import ./scenario { Event, Order, Scenario }
+import ./scenario { Event, Expectation, Order, Scenario }
 import ./tokens { Token, Tokens }
 import ./topology { Network, Session, Topology }
 
@@ -23,6 +24,7 @@ type Draft {
   order: Order? = none,
   turns: Set<NetworkId> = Set(),
   events: List<Event> = [],
+  expectations: List<Expectation> = [],
 }
 
 pub fn parse(text: Str) -> Scenario uses nothing {
@@ -43,6 +45,7 @@ pub fn parse(text: Str) -> Scenario uses nothing {
     order: draft.order else :queue,
     turns: draft.turns.keys(),
     events: draft.events,
+    expectations: draft.expectations,
   }
 
   check_events(scenario)
@@ -56,6 +59,7 @@ fn declared_names(all: [Token]) -> Names {
     starts_statement = at == 1 or all[at - 2].kind is :line_end or all[at - 2].text == ";"
     name = all[at]
     if not (starts_statement and all[at - 1].text == "network" and name.kind is :word) { continue }
+    if is_last_sender(all, at - 1) { continue }
 
     if name.text == "self" or business_roles.any(role => role.name == name.text) {
       fail name.mistake("'{name.text}' is a keyword, so it can't name a network")
@@ -71,6 +75,12 @@ fn declared_names(all: [Token]) -> Names {
   names
 }
 
+// An expectation's senders may go on to a new line, where one that's called `network` is followed
+// by `to reach` or `not to`, and declares nothing.
+fn is_last_sender(all: [Token], at: Size) -> Bool {
+  all[at + 2].kind is :word and all[..at].last_where(it => it.kind is not :line_end)?.text == ","
+}
+
 fn Draft.read_statement(edit self, edit tokens: Tokens) {
   first = tokens.peek()
   if tokens.eat("network") { return @read_network_block(edit tokens) }
@@ -78,7 +88,11 @@ fn Draft.read_statement(edit self, edit tokens: Tokens) {
   if tokens.eat("link") { return @read_links(edit tokens) }
   if tokens.eat("order") { return @read_order(edit tokens, first) }
   if tokens.eat("then") { return @add_event(read_event(edit tokens, @names)) }
-  fail tokens.expected("network, link, policy, order or then")
+  if first.text == "expect" or first.text == "always" {
+    return @expectations.push(read_expectation(edit tokens, @names, @events.size))
+  }
+
+  fail tokens.expected("network, link, policy, order, then, expect or always")
 }
 
 fn Draft.add_event(edit self, take event: Event) {

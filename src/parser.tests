@@ -18,6 +18,7 @@ const sample = """
   network C; link B to C
   order turns C, A
   then cut C to B; then originate ::/0 at C
+  always expect C, A not to reach 10.1.0.0/16 at A via B
   """
 
 test "a whole file" {
@@ -40,7 +41,8 @@ test "the order is queue unless the file says otherwise" {
 
 test "mistakes in the outline of a file" {
   expect refusal("") == "1:1: no network originates a prefix"
-  expect refusal("net A") == "1:1: expected network, link, policy, order or then, but found 'net'"
+  expect refusal("net A")
+    == "1:1: expected network, link, policy, order, then, expect or always, but found 'net'"
   expect refusal("network A\n}") == "2:1: this '}' closes nothing"
   expect refusal("network A \{\n") == "1:12: expected '}', but found the end of the file"
   expect refusal("network A\nnetwork A") == "2:9: there's already a network called A"
@@ -89,6 +91,52 @@ test "events that would change nothing" {
   expect refusal(start + "withdraw ::/0 at B")
     == "2:6: can't withdraw ::/0 at B: it doesn't originate that prefix"
   expect refusal(start + "cut A to B; then restore B to A; then cut A to B") == "accepted"
+}
+
+test "an expectation has its parts, and its point among the events" {
+  scenario = parse("""
+    network A \{ originate ::/0 }; network B; link A to B
+    expect * to reach 10.0.0.0/8; then cut A to B; expect B to reach ::/1 via A
+    always  expect B,  # both ends
+      A not to reach ::/0 at B
+    """)
+  found = scenario.expectations
+  expect found.map(it => (it.line, it.timing)) == [(2, :once(0)), (2, :once(1)), (3, :always)]
+  expect found[0].senders is none and found[1].senders == [1] and found[2].senders == [0, 1]
+  expect found.map(it => it.is_negated) == [false, false, true]
+  expect found.map(it => (it.at, it.via)) == [(none, none), (none, 0), (1, none)]
+  expect found[2].source == "always expect B, A not to reach ::/0 at B"
+  expect "{found[0].prefix}" == "10.0.0.0/8" and scenario.origins.size == 1
+}
+
+test "an expectation's words may name networks, even first on a line" {
+  name: Str = each("always", "expect", "not", "to", "reach", "at", "via", "network")
+  is_negated = each(false, true)
+  scenario = parse("""
+    network A \{ originate ::/0 }
+    expect A,
+
+      {name} {if is_negated { "not" } else { "" }} to reach ::/0 at {name} via {name}
+    network {name}
+    """)
+  found = scenario.expectations[0]
+  expect found.senders == [0, 1] and found.is_negated == is_negated
+  expect found.at == 1 and found.via == 1 and scenario.topology.networks.size == 2
+}
+
+test "mistakes in expectations" {
+  start = "network A \{ originate ::/0 }; network B\n"
+  expect refusal(start + "expect B, A, B to reach ::/0") == "2:14: B is already a sender"
+  expect refusal(start + "expect C to reach ::/0") == "2:8: there's no network called C"
+  expect refusal(start + "expect A to reach ::/0 at C") == "2:27: there's no network called C"
+  expect refusal(start + "expect A to reach ::/0 via C") == "2:28: there's no network called C"
+  expect refusal(start + "expect *, A to reach ::/0") == "2:9: expected 'to', but found ','"
+  expect refusal(start + "expect A, * to reach ::/0") == "2:11: expected a network, but found '*'"
+  expect refusal(start + "expect A to ::/0") == "2:13: expected 'reach', but found '::/0'"
+  expect refusal(start + "always A to reach ::/0") == "2:8: expected 'expect', but found 'A'"
+  expect refusal(start + "expect A to reach ::/0 via A at B")
+    == "2:30: expected the end of the line, but found 'at'"
+  expect refusal("network A; expect A to reach ::/0") == "1:34: no network originates a prefix"
 }
 
 // A mistake is at the start of a word or a symbol, or at the end of a line.

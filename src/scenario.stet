@@ -22,10 +22,27 @@ pub fn Event.concerns(self, prefix: addr.Net) -> Bool {
   }
 }
 
+// Point 0 is the start, and point n is just after the file's nth event.
+pub type Point = Size
+
+pub type Timing = once(Point) | always
+
+pub data Expectation {
+  line: Int,
+  source: Text,
+  timing: Timing,
+  senders: List<NetworkId>?,  // in declaration order, or none for every network
+  is_negated: Bool,
+  prefix: addr.Net,
+  at: NetworkId?,
+  via: NetworkId?,
+}
+
 pub data Scenario {
   topology: Topology,
   origins: Map<addr.Net, List<NetworkId>>,  // in the order that the file first names each prefix
   order: Order,
   turns: List<NetworkId>,  // every network, once
   events: List<Event>,
+  expectations: List<Expectation>,
 }
