@@ -7,7 +7,7 @@ import ./scenario { Order }
 
 // Runs the routing policies in FILE against each other, until they settle or repeat. Exits with 0
 // if they settle, 1 if they settle with a leak, 2 for bad input, 3 if they oscillate, 4 if
-// --max-steps runs out and 101 if the report couldn't be written.
+// --max-steps runs out, 5 if an expectation fails and 101 if the report couldn't be written.
 data Options {
   file: cli.FileOrDash,
   order: Order?,     // deliver messages in this order, whatever the file says

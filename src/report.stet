@@ -2,6 +2,9 @@
 import system { Stdout }
 import ./cycle_report
 import ./exchange { Exchange, has_read_nothing }
+import ./expectation_report
+import ./expectations
+import ./history { History }
 import ./leaks { is_leak, print_leaks, settled_leaks }
 import ./runs { Run }
 import ./scenario { Change, Scenario }
@@ -15,6 +18,7 @@ pub data Settings { is_brief: Bool, is_traced: Bool, max_steps: Int? }
 pub table Finding | exit_code: u8 {
   clean           | 0
   leak            | 1
+  failure         | 5
   undecided       | 4
   oscillation     | 3
 }
@@ -33,21 +37,30 @@ pub fn run(scenario: Scenario, settings: Settings) -> Finding uses Console, Stdo
   print_order(scenario)
 
   topology = Frozen.of(scenario.topology)
-  var worst: Finding = :clean
+  var worst: Finding = :clean, histories = List<Frozen<History>>()
   for prefix, origins in scenario.origins {
     var exchange = Exchange(topology, prefix)
     for origin in origins { exchange.set_origin(origin, true) }
 
-    worst = worse(worst, run_prefix(scenario, exchange, settings))
+    (finding, history) = run_prefix(scenario, exchange, settings)
+    worst = worse(worst, finding)
+    if history is some(kept) { histories.push(Frozen.of(kept)) }
   }
 
-  worst
+  worse(worst, check_expectations(scenario, histories))
 }
 
-// Runs the prefix once from the start, and again after each event, for as long as it settles.
-fn run_prefix(scenario: Scenario, take exchange: Exchange, settings: Settings) -> Finding {
+// Runs the prefix once from the start, and again after each event, for as long as it settles. Its
+// history is only kept if an expectation needs it.
+fn run_prefix(
+  scenario: Scenario,
+  take exchange: Exchange,
+  settings: Settings,
+) -> (Finding, History?) {
   var worst = run_stage(scenario, edit exchange, settings)
-  for event in scenario.events {
+  is_needed = scenario.expectations.any(it => it.prefix.overlaps(exchange.prefix))
+  var history: History? = if is_needed { History(exchange) } else { none }
+  for index, event in scenario.events {
     if not event.concerns(exchange.prefix) { continue }
 
     if worst is :undecided | :oscillation {
@@ -58,9 +71,26 @@ fn run_prefix(scenario: Scenario, take exchange: Exchange, settings: Settings) -
     Console.print("\nThen {event.source} (line {event.line})")
     apply(event.change, edit exchange)
     worst = worse(worst, run_stage(scenario, edit exchange, settings))
+    if edit history is some(kept) { kept.record(index + 1, exchange) }
   }
 
-  worst
+  (worst, history)
+}
+
+// An unknown adds no finding, since the prefix that hasn't settled has a worse one.
+fn check_expectations(scenario: Scenario, histories: [Frozen<History>]) -> Finding {
+  if scenario.expectations.is_empty() { return :clean }
+
+  Console.print("\nExpectations:")
+  var finding: Finding = :clean
+  for expectation in scenario.expectations {
+    _ = Stdout.flush()  // If this fails, so does main's, which reports it.
+    judgment = expectations.judge(expectation, scenario, histories)
+    expectation_report.print_judgment(scenario, expectation, judgment)
+    if judgment is :broken(_, _) { finding = :failure }
+  }
+
+  finding
 }
 
 fn apply(change: Change, edit exchange: Exchange) {
