@@ -4,6 +4,7 @@ import server/scenarios { run_command }
 import ./main
 import ./model { Effect, Rule, Test, World }
 import ./model_report { Options, names, prefix_report }
+import ./model_traffic { Block, Wish, track, wish_text }
 
 fn pick<T: Copy + Owned>(edit rng: random.Rng, choices: [T]) -> T {
   choices[rng.below(choices.size)]
@@ -273,4 +274,116 @@ test "a trace has every step that a verdict counts, once and in order" with scen
 
 fn first_number(text: Str) -> Int {
   text.cut(' ').0.trim_suffix(".").to_int() else panic("it starts with a number")
+}
+
+fn random_block(edit rng: random.Rng) -> Block {
+  spare_bits = rng.below(5)
+  Block { first: (rng.below(16) >> spare_bits) << spare_bits, length: 128 - spare_bits }
+}
+
+// Adds a random expectation to the file's lines, at this point among its events.
+fn random_wish(
+  edit rng: random.Rng,
+  size: Int,
+  point: Int,
+  last_point: Int,
+  edit lines: List<Text>,
+) -> Wish {
+  var senders = List.filled_by(size, network => network)
+  rng.shuffle(edit senders)
+  senders.truncate(pick(edit rng, [1, 1, 2, size]))
+  (is_always, is_negated) = (rng.below(2) == 0, rng.below(3) == 0)
+  block = random_block(edit rng)
+  at: Int? = if rng.below(2) == 0 { pick(edit rng, [0, rng.below(size)]) } else { none }
+  via: Int? = if rng.below(4) == 0 { rng.below(size) } else { none }
+
+  var source: Text = if is_always { "always expect " } else { "expect " }
+  source += if senders.size == size { "*" } else { names(senders, ", ") }
+  source += "{if is_negated { " not" } else { "" }} to reach {block.text()}"
+  if at is some(network) { source += " at N{network}" }
+  if via is some(network) { source += " via N{network}" }
+  lines.push(source)
+
+  points: List<Int> = if is_always { List.filled_by(last_point + 1, it => it) } else { [point] }
+  Wish { line: lines.size, source, points, senders, is_negated, block, at, via }
+}
+
+// Adds a random event to the file's lines. `now` has the origins and cuts of each prefix so far.
+fn random_traffic_event(
+  edit rng: random.Rng,
+  edit now: Map<Block, World>,
+  edit lines: List<Text>,
+) -> model.Event {
+  first = now.values()[0]
+  (a, b) = (rng.below(first.size), rng.below(first.size))
+  var change: model.Change = :link(a, b), source = ""
+  if first.roles.has((a, b)) and rng.below(2) == 0 {
+    source = "{if first.cut.has((a, b)) { "restore" } else { "cut" }} N{a} to N{b}"
+    for _, edit world in now { world.toggle(change) }
+  } else {
+    block = if rng.below(4) == 0 { pick(edit rng, now.keys()) } else { random_block(edit rng) }
+    edit world = now.get_or_insert(block, World { ..first, prefix: block.text(), origins: Set() })
+    change = :origin(a, world.prefix)
+    source = "{if world.origins.has(a) { "withdraw" } else { "originate" }} {world.prefix} at N{a}"
+    world.toggle(change)
+  }
+
+  lines.push("then {source}")
+  model.Event { change, line: lines.size, source }
+}
+
+// Checks the expectations of one random scenario, whose prefixes nest, and returns their section.
+fn check_traffic(seed: Int) -> Text {
+  var rng = random.new(seed), lines = List<Text>()
+  first = random_world(edit rng, edit lines)
+  var now = Map.of_pairs([(Block { first: 0, length: 0 }, first)])
+  var events = List<model.Event>(), wishes = List<Wish>()
+  event_count = 8
+  for point in 0..=event_count {
+    if point > 0 {
+      events.push(random_traffic_event(edit rng, edit now, edit lines))
+    }
+
+    wishes.push(random_wish(edit rng, first.size, point, event_count, edit lines))
+  }
+
+  tracks = now.keys().map(block => {
+    origins = if block.length == 0 { first.origins } else { Set<Int>() }
+    track(block, World { ..first, prefix: block.text(), origins }, events)
+  })
+
+  section = wishes.map(wish => wish_text(wish, tracks, events)).join("")
+
+  bare = lines.map(line => if line.contains("expect") { "" } else { line })
+  above = run_command("- --brief", input: bare.join("\n"))
+  result = run_command("- --brief", input: lines.join("\n"))
+  expect result.stdout == "{above.stdout}\nExpectations:\n{section}" and result.stderr == ""
+  expect result.exit_code
+    == if above.exit_code != 3 and section.contains(" fails") { 5 } else { above.exit_code }
+
+  section
+}
+
+test "expectations on random networks match the model's" with scenarios {
+  set_time_limit(120s)
+  var sections = List<Text>()
+  scenarios.run(main.main, autostart: false, () => {
+    for seed in 0..1000 { sections.push(check_traffic(seed)) }
+  })
+
+  // The sample has plenty of each kind of result.
+  kinds = ["holds: e", "holds: a", "fails:", "fails at", "fails after", "unknown:", "has no route"]
+  for kind in kinds { expect sections.count(it => it.contains(kind)) >= 50 }
+  for kind in ["unknown at", "unknown after"] {
+    expect sections.count(it => it.contains(kind)) >= 10
+  }
+
+  expect sections.count(it => it.lines().any(line => line.count("(") > line.count("(::/0)") > 0))
+    >= 10
+}
+
+// `stet test --for` gives this one new seeds.
+test "expectations match the model's on any network" (seed: Int) with scenarios {
+  set_time_limit(120s)
+  scenarios.run(main.main, autostart: false, () => { _ = check_traffic(seed) })
 }
