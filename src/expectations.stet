@@ -31,7 +31,12 @@ pub fn judge(
     unsettled = related.filter(history => not history.at(point).is_settled)
     if not unsettled.is_empty() { return :unknown(point, unsettled.map(it => it.prefix)) }
 
-    offenses = find_offenses(expectation, all_regions, related, point, network_count)
+    // It held at the point before, so it still holds wherever no routing has changed.
+    suspects = all_regions.filter(region => {
+      point == first or region.prefixes.any(index => related[index].changes_at(point))
+    })
+
+    offenses = find_offenses(expectation, suspects, related, point, network_count)
     if not offenses.is_empty() { return :broken(point, offenses) }
   }
 

@@ -25,6 +25,11 @@ pub fn History.record(edit self, point: Point, exchange: Exchange) {
   @stages.push(Stage { since: point, routing: Frozen.of(routing) })
 }
 
-pub fn History.at(self, point: Point) -> Frozen<Routing> {
-  @stages[@stages.partition_point(stage => stage.since <= point) - 1].routing
+pub fn History.at(self, point: Point) -> Frozen<Routing> { @stages[@stage_at(point)].routing }
+
+// Returns false if the routing is the same as at the point before.
+pub fn History.changes_at(self, point: Point) -> Bool { @stages[@stage_at(point)].since == point }
+
+fn History.stage_at(self, point: Point) -> Size {
+  @stages.partition_point(stage => stage.since <= point) - 1
 }

@@ -10,5 +10,6 @@ test "a routing lasts until another is recorded, and only a change is kept" {
   history.record(3, start.exchange)
   expect [0, 1, 2, 3, 4].map(point => history.at(point).is_settled)
     == [true, true, true, false, false]
-  expect history.at(2).hops == Routing(settled).hops and history.stages.size == 2
+  expect history.at(2).hops == Routing(settled).hops
+  expect [1, 2, 3, 4].filter(point => history.changes_at(point)) == [3]
 }
