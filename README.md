@@ -3,7 +3,7 @@
 Routing policies that look sensible separately can behave strangely together. `parley` runs import
 and export programs around a made-up network until the announcements settle. It prints each
 network's path with the clauses responsible and any leaked routes, or else the cycle that keeps
-them from settling.
+them from settling. The file can also say where traffic should go, and have that checked.
 
     stet build -o tmp/parley
     tmp/parley examples/tour.routes                    # paths, and the reasons for them
@@ -11,13 +11,15 @@ them from settling.
     tmp/parley examples/bad-gadget.routes --trace      # preferences that chase each other forever
     tmp/parley examples/disagree.routes --order turns  # settles or not, depending on the order
     tmp/parley examples/wedgie.routes --brief          # a repaired link that isn't used again
+    tmp/parley examples/hijack.routes --brief          # a longer prefix that steals traffic
 
 `--brief` leaves out the reasons, `--trace` adds every message, and `--order` overrules the file.
 A large cycle can take very long to find, so `--max-steps N` gives up on a run after N steps. A file
 named `-` is standard input.
 
 It exits with 0 if everything settles, 1 if it settles with a leak, 2 for bad input, 3 for an
-oscillation, 4 if it gave up and 101 if the report couldn't be written.
+oscillation, 4 if it gave up, 5 if an expectation fails and 101 if the report couldn't be written.
+With several verdicts, it's the first of 3, 4, 5, 1 and 0 that applies.
 
 ## An example
 
@@ -52,6 +54,7 @@ middle of it. `#` starts a comment. Names and tags are made of ASCII letters, di
 | `order rounds` | Each step delivers all waiting messages at once. |
 | `order turns B, A` | In each step, the next network that has messages reads them all. Any that aren't listed come last, as declared. |
 | `then cut A to B` | An event, which happens once things have settled. Also `restore A to B`, `withdraw PREFIX at A` and `originate PREFIX at A`. |
+| `expect A, B to reach PREFIX` | Where traffic should go. See [Expectations](#expectations). |
 
 A program is a list of clauses, `if CONDITION then ACTION, …` or just `ACTION, …`. They run from the
 top until one accepts or rejects. **A route that reaches the end is accepted.**
@@ -83,6 +86,35 @@ and otherwise the offer with the highest preference, then the shortest length, t
 that's declared first. It tells each neighbor whenever what it exports to that neighbor changes.
 
 A **leak** is a route learned from a peer or a provider, and announced to a peer or a provider.
+
+## Expectations
+
+    [always] expect SENDERS [not] to reach PREFIX [at NETWORK] [via NETWORK]
+
+SENDERS is `*` for every network, or names separated by commas. Nobody need originate PREFIX. An
+expectation is checked at one point: after the events written before it, and before the rest. With
+`always`, wherever it's written, it's checked at the start and after each event, up to the first
+point where it doesn't hold.
+
+Each network takes the longest prefix that contains a packet's address and for which it has a route.
+If it originates that prefix, the packet arrives. Otherwise it hands the packet to the first network
+on its chosen path, which decides afresh. An IPv4 prefix contains no IPv6 address, and the reverse.
+
+A packet *fits* if it arrives, at the `at` network if there is one, and passes through the `via`
+network if there is one. Neither its sender nor the network where it arrives counts as passed through.
+
+An expectation **holds** if the packets from every sender to every address in PREFIX all fit or, with
+`not`, if none does. Otherwise it **fails**. But it **is unknown** if a prefix that equals, contains
+or lies inside PREFIX has oscillated or been left undecided by that point. The results end the
+report, with each offending sender's lowest offending address, and the prefix used at each network:
+
+    Expectations:
+      Line 9 holds: expect A to reach 10.0.2.0/23
+      Line 10 fails after line 14: always expect * to reach 10.0.0.0/22 at Home
+        A to 10.0.1.0 visits A (10.0.0.0/22), B (10.0.1.0/24), Evil (10.0.1.0/24)
+        C to 10.0.0.0 has no route
+      Line 11 is unknown: expect A to reach 192.0.2.0/24
+        192.0.2.0/24 hasn't settled
 
 ## What's proved, and what's tested
 

@@ -15,3 +15,4 @@ check wedgie 0
 check leak 1
 check disagree 3
 check bad-gadget 3
+check hijack 5

@@ -16,4 +16,5 @@ check() {
 check tour
 check leak
 check disagree
+check hijack
 check tour --max-steps 1

@@ -40,6 +40,29 @@ awk 'BEGIN {
 run 0 chain --order rounds
 count out "N1999 chooses [N1998 N1997 " 1
 
+# Every address from each of 1,000 networks, with 200 prefixes. Then the same, with an event for each.
+traffic() {
+  awk -v when="$1" 'BEGIN {
+    print "network N0 { originate 0.0.0.0/0 }"
+    for (i = 1; i < 1000; i++) {
+      own = i > 800 ? "originate 10." i - 800 ".1.0/24" : ""
+      print "link N" i " to N" int(i / 2)
+      print "network N" i " { " (when == "start" ? own : "") " }"
+      if (when == "later" && own != "") print "then " own " at N" i
+    }
+    print "always expect * to reach 0.0.0.0/0"
+    print "expect * not to reach 0.0.0.0/0 at N999"
+  }' > traffic
+}
+for when in start later; do
+  traffic $when
+  started=$(date +%s)
+  run 5 traffic --brief
+  [ $(($(date +%s) - started)) -le 10 ] || { echo "$when: the expectations took too long"; exit 1; }
+  count out "holds: always expect" 1
+  count out " to 10.199.1.0 visits " 1000
+done
+
 # A withdrawal in a full mesh, where each network tries stale paths before it gives up.
 awk 'BEGIN {
   print "network N0 { originate ::/0 }; then withdraw ::/0 at N0"
