@@ -5,15 +5,69 @@ import addr { Addr, Net }
 // It runs up to the next region's start. `prefixes` has the indexes of those that contain it.
 pub data Region { start: Addr, prefixes: List<Size> }
 
+// The indexes of the prefixes that contain the address, in order.
+pub spec fn containing(prefixes: [Net], address: Addr) -> [Int] {
+  claim every index in result { 0 <= index < prefixes.size }
+
+  last = prefixes.last() else return []
+  earlier = containing(prefixes[..prefixes.size - 1], address)
+  if last.contains_exact(address) { earlier + [prefixes.size - 1] } else { earlier }
+}
+
+// Whether `start` is no higher than the address, and in just the same prefixes.
+pub spec fn stands_for(start: Addr, address: Addr, prefixes: [Net]) -> Bool {
+  not address.is_before(start) and every prefix in prefixes {
+    prefix.contains_exact(start) == prefix.contains_exact(address)
+  }
+}
+
+spec fn is_rising(starts: [Addr]) -> Bool {
+  every later in 0..starts.size {
+    every earlier in 0..later { not starts[later].is_before(starts[earlier]) }
+  }
+}
+
 // Returns the regions from the lowest address to the highest.
 pub fn split(block: Net, prefixes: [Net]) -> List<Region> {
+  claim every region in result {
+    block.contains_exact(region.start) and region.prefixes == containing(prefixes, region.start)
+  }
+
+  claim every later in 0..result.size {
+    every earlier in 0..later { not result[later].start.is_before(result[earlier].start) }
+  }
+
+  // No address of the block is left out.
+  claim every address: Addr {
+    if block.contains_exact(address) {
+      any region in result { stands_for(region.start, address, prefixes) }
+    }
+  }
+
   starts = region_starts(block, prefixes)
   var regions = starts.map(start => Region { start, prefixes: [] })
   for index, prefix in prefixes {
-    if not prefix.overlaps(block) { continue }
+    invariant regions.size == starts.size and every at, region in regions {
+      region.start == starts[at] and region.prefixes == containing(prefixes[..index], starts[at])
+    }
 
-    for at in starts.partition_point(start => start.is_before(prefix.first))..starts.size {
-      if not prefix.contains_exact(starts[at]) { break }
+    (from, to) = span(starts, prefix)
+    prove every at, start in starts {
+      containing(prefixes[..index + 1], start)
+        == if from <= at < to {
+          containing(prefixes[..index], start) + [index]
+        } else {
+          containing(prefixes[..index], start)
+        }
+    }
+
+    for at in from..to {
+      invariant regions.size == starts.size and every other, region in regions {
+        done = if from <= other < at { index + 1 } else { index }
+        region.start == starts[other]
+          and region.prefixes == containing(prefixes[..done], starts[other])
+      }
+
       regions[at].prefixes.push(index)
     }
   }
@@ -21,17 +75,109 @@ pub fn split(block: Net, prefixes: [Net]) -> List<Region> {
   regions
 }
 
-// A region starts where the block does, wherever a prefix does, and just after a prefix ends.
-fn region_starts(block: Net, prefixes: [Net]) -> List<Addr> {
-  var starts: List<Addr> = [block.first]
-  for prefix in prefixes {
-    if not prefix.overlaps(block) { continue }
+// Returns the range of the starts that the prefix contains.
+fn span(starts: [Addr], prefix: Net) -> (Size, Size) {
+  proved require is_rising(starts)
+  claim result.0 <= result.1 <= starts.size
+  claim every at, start in starts { (result.0 <= at < result.1) == prefix.contains_exact(start) }
 
-    if block.contains_exact(prefix.first) { starts.push(prefix.first) }
-    if prefix.last().next() is some(next) and block.contains_exact(next) { starts.push(next) }
+  prove every start in starts {
+    prefix.contains_exact(start)
+      == (prefix.contains_exact(prefix.first)
+        and not start.is_before(prefix.first)
+        and not prefix.last().is_before(start))
+  } by {
+    is_a_range(prefix, start)
   }
 
+  from = starts.partition_point(start => start.is_before(prefix.first))
+  (from, from + starts[from..].partition_point(start => prefix.contains_exact(start)))
+}
+
+// A region starts where the block does, wherever a prefix does, and just after a prefix ends.
+fn region_starts(block: Net, prefixes: [Net]) -> List<Addr> {
+  claim is_rising(result) and every start in result { block.contains_exact(start) }
+  claim every address: Addr {
+    if block.contains_exact(address) {
+      any start in result { stands_for(start, address, prefixes) }
+    }
+  } by {
+    nearest_start(block, prefixes, result, address)
+  }
+
+  var starts: List<Addr> = [block.first]
+  for at, prefix in prefixes {
+    invariant has_every_edge(starts, block, prefixes[..at])
+
+    starts.push(prefix.first)
+    if prefix.last().next() is some(next) { starts.push(next) }
+  }
+
+  starts.retain(start => block.contains_exact(start))
+  prove has_every_edge(starts, block, prefixes)
   starts.sort_with((a, b) => a.is_before(b))
+  prove has_every_edge(starts, block, prefixes)
+  prove is_rising(starts)
   starts.dedup()
+  prove has_every_edge(starts, block, prefixes)
+  prove is_rising(starts)
   starts
+}
+
+spec fn has_every_edge(starts: [Addr], block: Net, prefixes: [Net]) -> Bool {
+  (if block.contains_exact(block.first) { starts.has(block.first) }) and every prefix in prefixes {
+    (if block.contains_exact(prefix.first) { starts.has(prefix.first) })
+      and if prefix.last().next() is some(next) and block.contains_exact(next) { starts.has(next) }
+  }
+}
+
+// No prefix starts or ends between an address and the nearest start below it.
+proof fn nearest_start(block: Net, prefixes: [Net], starts: [Addr], address: Addr) {
+  require is_rising(starts) and every start in starts { block.contains_exact(start) }
+  require has_every_edge(starts, block, prefixes) and block.contains_exact(address)
+  claim any start in starts { stands_for(start, address, prefixes) }
+
+  is_a_range(block, address)
+  if starts.last_where(start => not address.is_before(start)) is some(start) {
+    prove every other in starts { address.is_before(other) or not start.is_before(other) }
+    prove every prefix in prefixes {
+      prefix.contains_exact(start) == prefix.contains_exact(address)
+    } by {
+      no_edge_between(block, prefix, start, address)
+    }
+
+    prove stands_for(start, address, prefixes)
+  }
+}
+
+proof fn no_edge_between(block: Net, prefix: Net, start: Addr, address: Addr) {
+  require block.contains_exact(start)
+    and block.contains_exact(address)
+    and not address.is_before(start)
+  claim prefix.contains_exact(start) == prefix.contains_exact(address)
+    or (block.contains_exact(prefix.first)
+      and start.is_before(prefix.first)
+      and not address.is_before(prefix.first))
+    or (prefix.last().next() is some(next)
+      and block.contains_exact(next)
+      and start.is_before(next)
+      and not address.is_before(next))
+
+  is_a_range(block, start)
+  is_a_range(block, address)
+  is_a_range(prefix, start)
+  is_a_range(prefix, address)
+  is_a_range(block, prefix.first)
+  if prefix.last().next() is some(next) { is_a_range(block, next) }
+}
+
+// A prefix has the addresses from its first to its last. To the prover, it may also be malformed,
+// and have none.
+proof fn is_a_range(prefix: Net, address: Addr) {
+  claim prefix.contains_exact(address)
+      == (prefix.contains_exact(prefix.first)
+        and not address.is_before(prefix.first)
+        and not prefix.last().is_before(address)) by {
+    cases prefix.prefix_length
+  }
 }
