@@ -27,22 +27,23 @@ spec fn is_rising(starts: [Addr]) -> Bool {
   }
 }
 
-// Returns the regions from the lowest address to the highest.
-pub fn split(block: Net, prefixes: [Net]) -> List<Region> {
-  claim every region in result {
+// The regions are in the block, from lowest to highest, and none of its addresses is left out.
+pub spec fn is_split(regions: [Region], block: Net, prefixes: [Net]) -> Bool {
+  (every region in regions {
     block.contains_exact(region.start) and region.prefixes == containing(prefixes, region.start)
-  }
-
-  claim every later in 0..result.size {
-    every earlier in 0..later { not result[later].start.is_before(result[earlier].start) }
-  }
-
-  // No address of the block is left out.
-  claim every address: Addr {
-    if block.contains_exact(address) {
-      any region in result { stands_for(region.start, address, prefixes) }
+  })
+    and (every later in 0..regions.size {
+      every earlier in 0..later { not regions[later].start.is_before(regions[earlier].start) }
+    })
+    and every address: Addr {
+      if block.contains_exact(address) {
+        any region in regions { stands_for(region.start, address, prefixes) }
+      }
     }
-  }
+}
+
+pub fn split(block: Net, prefixes: [Net]) -> List<Region> {
+  claim is_split(result, block, prefixes)
 
   starts = region_starts(block, prefixes)
   var regions = starts.map(start => Region { start, prefixes: [] })
