@@ -100,10 +100,6 @@ fn offenses_at(
   claim are_the_offenses(result, expectation, network_count, histories, point)
 
   senders = expectation.senders else List.filled_by(network_count, network => NetworkId(network))
-  prove every sender: NetworkId {
-    is_sender(expectation, network_count, sender) == senders.has(sender)
-  }
-
   var found = List<Offense?>.filled(senders.size, none)
   for done, region in all_regions {
     invariant found.size == senders.size and every at, sender in senders {

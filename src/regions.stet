@@ -53,24 +53,7 @@ pub fn split(block: Net, prefixes: [Net]) -> List<Region> {
     }
 
     (from, to) = span(starts, prefix)
-    prove every at, start in starts {
-      containing(prefixes[..index + 1], start)
-        == if from <= at < to {
-          containing(prefixes[..index], start) + [index]
-        } else {
-          containing(prefixes[..index], start)
-        }
-    }
-
-    for at in from..to {
-      invariant regions.size == starts.size and every other, region in regions {
-        done = if from <= other < at { index + 1 } else { index }
-        region.start == starts[other]
-          and region.prefixes == containing(prefixes[..done], starts[other])
-      }
-
-      regions[at].prefixes.push(index)
-    }
+    for at in from..to { regions[at].prefixes.push(index) }
   }
 
   regions
@@ -120,8 +103,6 @@ fn region_starts(block: Net, prefixes: [Net]) -> List<Addr> {
   prove has_every_edge(starts, block, prefixes)
   prove is_rising(starts)
   starts.dedup()
-  prove has_every_edge(starts, block, prefixes)
-  prove is_rising(starts)
   starts
 }
 
@@ -138,16 +119,12 @@ proof fn nearest_start(block: Net, prefixes: [Net], starts: [Addr], address: Add
   require has_every_edge(starts, block, prefixes) and block.contains_exact(address)
   claim any start in starts { stands_for(start, address, prefixes) }
 
-  is_a_range(block, address)
   if starts.last_where(start => not address.is_before(start)) is some(start) {
-    prove every other in starts { address.is_before(other) or not start.is_before(other) }
     prove every prefix in prefixes {
       prefix.contains_exact(start) == prefix.contains_exact(address)
     } by {
       no_edge_between(block, prefix, start, address)
     }
-
-    prove stands_for(start, address, prefixes)
   }
 }
 
