@@ -34,6 +34,10 @@ pub fn run(scenario: Scenario, settings: Settings) -> Finding uses Console, Stdo
     after Console.print(_) returned _ { Stdout.flush called }
   }
 
+  claim before expectations.judge(_, _, _) {
+    after Console.print(_) returned _ { Stdout.flush called }
+  }
+
   print_order(scenario)
 
   topology = Frozen.of(scenario.topology)
