@@ -143,6 +143,14 @@ that return, so they don't show that a run ends, or that it never panics.
   announced.
 - **Events.** Applying one changes the link, in both directions, or the origin that it names, and no
   other. It delivers no message, and nobody loses an offer until the news is read.
+- **Packets.** At each network, a packet follows the settled choice for the longest prefix that
+  contains its address and has a route there. One that leaves its sender arrives at an origin, and
+  visits no network twice.
+- **Expectations.** Given each prefix's choices at each point, one is said to hold only if it's true
+  for every sender and every address, at each of its points. Otherwise it's reported at the first
+  point where it doesn't hold. It's unknown exactly when an overlapping prefix hasn't settled there,
+  and lists just those prefixes. A failure has every offending sender, with its lowest offending
+  address, and each packet really goes the way that's given, and really offends.
 - **Mistakes.** Once the parser finds one, nothing is run, no report is printed and the exit code is 2.
 - **Output.** What's been printed is flushed before each search and at the end. If the last flush
   says that any was lost, the exit code is 101, whatever the verdict.
@@ -150,13 +158,16 @@ that return, so they don't show that a run ends, or that it never panics.
 Where the proofs stop, so that these are only tested:
 
 - Reading the file, which includes finding its mistakes and their lines and columns, and handing its
-  links, origins, order and events to the simulator.
+  links, origins, order, events and expectations to the simulator.
 - What each condition and action does, apart from matching a pattern. The proofs about policies take
   those as they're written.
 - Turning what was found into text, and combining several verdicts into one exit code.
 - In a cycle, gathering the choices and clauses, that nothing else is called a leak, which route a
   leak is shown with, and that it's the first and shortest cycle.
 - Which networks' traffic a leak draws, and the reason given for passing over an offer.
+- For expectations, that each overlapping prefix's choices are recorded, and under the right point.
+  Also that a failure lists its senders once each and in order, and that expectations change nothing
+  in the report above their section.
 - That a verdict is reached.
 
 Checked as it runs: that no two links join the same networks, which the parser has already refused.
@@ -165,3 +176,7 @@ The tests compare reports with a separate plain simulator's, on 1,500 random net
 with `--brief` and `--trace`. They compare every line below the one that states the order, cycles
 included, and try each network with `--max-steps`. Those networks have 3 to 6 members. A script runs
 one of 75,000, and checks its exit code and that every network gets a route.
+
+Expectations are compared with a plain model's too, on 1,000 more random networks with nested
+prefixes and eight events each. That model sends a packet to every address of a block of 16. A script
+checks `expect * to reach 0.0.0.0/0` on 1,000 networks with 200 prefixes, which takes under a second.
