@@ -1,7 +1,12 @@
 # Notes
 
 ## Open questions about the spec
-None.
+- With `--changes`, should a verdict in which no choice changes still list its leaks? The ticket asks
+  for one line "with nothing under it", but rule 6 has every leak reported, and an event can start a
+  leak without changing a choice, as when a restored link carries a route that its receiver passes
+  over. For now rule 6 wins: that line is followed by the leaks, if there are any. That includes a
+  leak that an earlier verdict listed, since otherwise one that goes on would look like one that has
+  ended.
 
 ## Rules that must always hold
 1. No network accepts a path that already contains itself, whatever its policy says.
@@ -17,6 +22,10 @@ None.
    settled choices at its point. Each packet shown really goes that way, and really offends.
 10. Once things settle, a packet that leaves its sender arrives, and visits no network twice.
 11. Expectations change nothing in the report above their section.
+12. With `--changes`, a prefix's first table and the changes shown give exactly the choices that the
+    full report has after each event that settles.
+13. Each `before` line gives the choice that the network really had just before that event.
+14. `--changes` never alters the exit code or the results of expectations.
 
 ## Other rules
 - Each prefix is run alone, and gets a verdict of its own. Its "whole state" is every network's
@@ -49,6 +58,8 @@ None.
 - A leak that's announced in a cycle, but always replaced before it's read, is listed after the
   others, with what its receiver would have done.
 - The reasons for a choice leave out paths that contain the network. `--trace` shows them.
+- To `--changes`, a choice differs if its path, preference, length or tags do. A network that leaves
+  its choice after an event, and is back at it once things settle, isn't listed.
 - With several verdicts, the exit code is the first of 3, 4, 5, 1 and 0 that applies.
 - An expectation's point goes by the order of the statements, even on one line. A prefix that hasn't
   settled stays so at every later point. Until an event first originates a prefix, nobody has a
