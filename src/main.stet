@@ -13,6 +13,7 @@ data Options {
   order: Order?,     // deliver messages in this order, whatever the file says
   brief: Bool,       // print the paths without the reasons
   trace: Bool,       // print every message that leads up to each verdict
+  changes: Bool,     // after an event, list only the networks whose choice has changed
   max_steps: Size?,  // give up on a prefix after N steps
 }
 
@@ -53,6 +54,7 @@ fn main() -> u8 {
   settings = report.Settings {
     is_brief: options.brief,
     is_traced: options.trace,
+    only_changes: options.changes,
     max_steps: options.max_steps,
   }
 

@@ -1,6 +1,7 @@
 // Runs each prefix of a scenario, and prints what came of it.
 import system { Stdout }
 import ./cycle_report
+import ./decision { Choice }
 import ./exchange { Exchange, has_read_nothing }
 import ./expectation_report
 import ./expectations
@@ -12,7 +13,7 @@ import ./settled_report
 import ./trace
 import ./verdicts { Verdict, after }
 
-pub data Settings { is_brief: Bool, is_traced: Bool, max_steps: Int? }
+pub data Settings { is_brief: Bool, is_traced: Bool, only_changes: Bool, max_steps: Int? }
 
 // From best to worst. A scenario's is the worst of its verdicts'.
 pub table Finding | exit_code: u8 {
@@ -61,7 +62,7 @@ fn run_prefix(
   take exchange: Exchange,
   settings: Settings,
 ) -> (Finding, History?) {
-  var worst = run_stage(scenario, edit exchange, settings)
+  var worst = run_stage(scenario, edit exchange, none, settings)
   is_needed = scenario.expectations.any(it => it.prefix.overlaps(exchange.prefix))
   var history: History? = if is_needed { History(exchange) } else { none }
   for index, event in scenario.events {
@@ -73,8 +74,7 @@ fn run_prefix(
     }
 
     Console.print("\nThen {event.source} (line {event.line})")
-    apply(event.change, edit exchange)
-    worst = worse(worst, run_stage(scenario, edit exchange, settings))
+    worst = worse(worst, run_event(scenario, event.change, edit exchange, settings))
     if edit history is some(kept) { kept.record(index + 1, exchange) }
   }
 
@@ -95,6 +95,18 @@ fn check_expectations(scenario: Scenario, histories: [Frozen<History>]) -> Findi
   }
 
   finding
+}
+
+fn run_event(
+  scenario: Scenario,
+  change: Change,
+  edit exchange: Exchange,
+  settings: Settings,
+) -> Finding {
+  // This has to come first, since a network that starts or stops originating chooses again at once.
+  earlier: List<Choice>? = if settings.only_changes { exchange.state.choices } else { none }
+  apply(change, edit exchange)
+  run_stage(scenario, edit exchange, earlier, settings)
 }
 
 fn apply(change: Change, edit exchange: Exchange) {
@@ -124,7 +136,13 @@ fn apply(change: Change, edit exchange: Exchange) {
   }
 }
 
-fn run_stage(scenario: Scenario, edit exchange: Exchange, settings: Settings) -> Finding {
+// If there are `earlier` choices, a settled verdict only lists those that have changed.
+fn run_stage(
+  scenario: Scenario,
+  edit exchange: Exchange,
+  earlier: List<Choice>?,
+  settings: Settings,
+) -> Finding {
   start = Run(exchange, scenario.order, scenario.turns)
   _ = Stdout.flush()  // If this fails, so does main's, which reports it.
   verdict = verdicts.decide(start, settings.max_steps)
@@ -134,7 +152,7 @@ fn run_stage(scenario: Scenario, edit exchange: Exchange, settings: Settings) ->
   }
 
   exchange = verdict.run.exchange
-  print_verdict(verdict, settings)
+  print_verdict(verdict, earlier, settings)
 }
 
 fn print_order(scenario: Scenario) {
@@ -143,7 +161,7 @@ fn print_order(scenario: Scenario) {
   Console.print("Order: {scenario.order.name} ({scenario.order.meaning}{sequence})")
 }
 
-fn print_verdict(verdict: Verdict, settings: Settings) -> Finding {
+fn print_verdict(verdict: Verdict, earlier: List<Choice>?, settings: Settings) -> Finding {
   proved require match verdict.outcome {
     :settles => verdict.run.exchange.is_settled()
     :oscillates(period) => period >= 1 and after(verdict.run, period) == verdict.run
@@ -163,7 +181,13 @@ fn print_verdict(verdict: Verdict, settings: Settings) -> Finding {
   match verdict.outcome {
     :settles => {
       Console.print("\n{prefix} settles after {steps}.")
-      settled_report.print_choices(verdict.run.exchange, settings.is_brief)
+      if earlier is some(choices) {
+        changed = settled_report.changed_networks(choices, verdict.run.exchange.state.choices)
+        settled_report.print_changes(verdict.run.exchange, changed, choices, settings.is_brief)
+      } else {
+        settled_report.print_choices(verdict.run.exchange, settings.is_brief)
+      }
+
       leaks = settled_leaks(verdict.run.exchange)
       print_leaks(verdict.run.exchange.topology.value, leaks, settings.is_brief)
       if leaks.is_empty() { :clean } else { :leak }

@@ -4,16 +4,41 @@ import ./exchange { Exchange }
 import ./hearings { Hearing, hear }
 import ./routes { NetworkId }
 import ./topology { Topology }
-import ./wording { choice_text, print_clauses, route_text }
+import ./wording { choice_text, earlier_choice_text, print_clauses, route_text }
 
 pub fn print_choices(exchange: Exchange, is_brief: Bool) {
   proved require exchange.is_settled()
 
-  topology = exchange.topology.value
-  for network, choice in exchange.state.choices {
-    Console.print("  {topology.name(network)} {choice_text(topology, choice)}")
-    if not is_brief { print_reasons(exchange, network, choice) }
+  for network in 0..exchange.state.choices.size { print_choice(exchange, network, is_brief) }
+}
+
+// Returns the networks whose choices differ, in declaration order.
+pub fn changed_networks(earlier: [Choice], now: [Choice]) -> List<NetworkId> {
+  require earlier.size == now.size
+
+  var changed = List<NetworkId>()
+  for network, choice in now {
+    if choice != earlier[network] { changed.push(network) }
   }
+
+  changed
+}
+
+// Prints just the `changed` networks, each with its earlier choice.
+pub fn print_changes(exchange: Exchange, changed: [NetworkId], earlier: [Choice], is_brief: Bool) {
+  proved require exchange.is_settled()
+
+  for network in changed {
+    print_choice(exchange, network, is_brief)
+    Console.print("    before, it {earlier_choice_text(exchange.topology.value, earlier[network])}")
+  }
+}
+
+fn print_choice(exchange: Exchange, network: NetworkId, is_brief: Bool) {
+  topology = exchange.topology.value
+  choice = exchange.state.choices[network]
+  Console.print("  {topology.name(network)} {choice_text(topology, choice)}")
+  if not is_brief { print_reasons(exchange, network, choice) }
 }
 
 fn print_reasons(exchange: Exchange, network: NetworkId, choice: Choice) {

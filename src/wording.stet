@@ -24,6 +24,14 @@ pub fn choice_text(topology: Topology, choice: Choice) -> Text {
   }
 }
 
+pub fn earlier_choice_text(topology: Topology, choice: Choice) -> Text {
+  match choice {
+    :no_route => "had no route"
+    :own => "was an origin"
+    :learned(offer) => "chose {route_text(topology, offer.route)}"
+  }
+}
+
 // Prints the sender's clauses and then the receiver's, in the order that they ran.
 pub fn print_clauses(topology: Topology, hearing: Hearing) {
   print_program("{topology.name(hearing.session.from)} export", hearing.export_clauses)

@@ -1,0 +1,213 @@
+// These run the real main with --changes. Most are the cases that came with the request for it.
+import server/scenarios { CommandResult, run_command }
+import ./main
+
+fn expect_report(arguments: Str, input: Str, exit_code: u8, expected: Str) {
+  scenarios.run(main.main, autostart: false, () => {
+    expect run_command(arguments, input: input)
+      == CommandResult { exit_code, stdout: "{expected}\n" }
+  })
+}
+
+test "a changed choice has its reasons, and then the earlier choice" with scenarios {
+  input = """
+    order queue
+    link Home to A
+    link Home to B
+    link A to B
+    link A to C
+    network Home \{
+      originate 192.0.2.0/24
+    }
+    network A \{
+      import \{
+        if from Home then prefer 200
+      }
+    }
+    network B \{
+      export \{
+        if to A then prepend 2, tag spare
+      }
+    }
+    network C \{
+    }
+    then cut Home to A
+    then restore Home to A
+    """
+  expected = """
+    Order: queue (one message at a time, oldest first)
+
+    192.0.2.0/24 settles after 8 steps.
+      Home originates it
+      A chooses [Home] (preference 200)
+          A import, line 11: if from Home then prefer 200
+        passes over [B Home] (length 4, tagged spare) for a higher preference
+          B export, line 16: if to A then prepend 2, tag spare
+      B chooses [Home]
+        passes over [A Home] for a shorter path
+      C chooses [A Home]
+
+    Then cut Home to A (line 21)
+
+    192.0.2.0/24 settles after 5 steps.
+      A chooses [B Home] (length 4, tagged spare)
+          B export, line 16: if to A then prepend 2, tag spare
+        before, it chose [Home] (preference 200)
+      C chooses [A B Home] (length 5, tagged spare)
+        before, it chose [A Home]
+
+    Then restore Home to A (line 22)
+
+    192.0.2.0/24 settles after 5 steps.
+      A chooses [Home] (preference 200)
+          A import, line 11: if from Home then prefer 200
+        passes over [B Home] (length 4, tagged spare) for a higher preference
+          B export, line 16: if to A then prepend 2, tag spare
+        before, it chose [B Home] (length 4, tagged spare)
+      C chooses [A Home]
+        before, it chose [A B Home] (length 5, tagged spare)
+    """
+  expect_report("- --changes", input, 0, expected)
+}
+
+test "leaks and expectations follow the changes in full" with scenarios {
+  input = """
+    order queue
+    link Cloud customer of Backbone
+    link Backbone peer of Metro
+    link Mill customer of Backbone
+    link Mill customer of Metro
+    network Cloud \{
+      originate 192.0.2.0/24
+    }
+    network Backbone \{
+      export \{
+        if from self or from customer or to customer then accept
+        reject
+      }
+    }
+    network Metro \{
+      export \{
+        if from self or from customer or to customer then accept
+        reject
+      }
+    }
+    network Mill \{
+      export \{
+        if from Metro then reject
+      }
+    }
+    always expect * to reach 192.0.2.0/24 at Cloud
+    always expect * not to reach 192.0.2.0/24 via Mill
+    then cut Backbone to Metro
+    """
+  expected = """
+    Order: queue (one message at a time, oldest first)
+
+    192.0.2.0/24 settles after 7 steps.
+      Cloud originates it
+      Backbone chooses [Cloud]
+      Metro chooses [Backbone Cloud]
+      Mill chooses [Backbone Cloud]
+
+      Leak: Mill passes a route from its provider Backbone to its provider Metro
+
+    Then cut Backbone to Metro (line 28)
+
+    192.0.2.0/24 settles after 2 steps.
+      Metro chooses [Mill Backbone Cloud]
+        before, it chose [Backbone Cloud]
+
+      Leak: Mill passes a route from its provider Backbone to its provider Metro
+
+    Expectations:
+      Line 26 holds: always expect * to reach 192.0.2.0/24 at Cloud
+      Line 27 fails after line 28: always expect * not to reach 192.0.2.0/24 via Mill
+        Metro to 192.0.2.0 visits Metro (192.0.2.0/24), Mill (192.0.2.0/24), Backbone (192.0.2.0/24), Cloud (192.0.2.0/24)
+    """
+  expect_report("- --brief --changes", input, 5, expected)
+}
+
+test "an oscillation after an event lists every network" with scenarios {
+  input = """
+    order queue
+    link Home to A
+    link Home to B
+    link Home to C
+    link A to B
+    link B to C
+    link C to A
+    network Home \{
+    }
+    network A \{
+      import \{
+        if path is [B Home] then prefer 200
+      }
+    }
+    network B \{
+      import \{
+        if path is [C Home] then prefer 200
+      }
+    }
+    network C \{
+      import \{
+        if path is [A Home] then prefer 200
+      }
+    }
+    network Far \{
+      originate 192.0.2.0/24
+    }
+    then originate 192.0.2.0/24 at Home
+    then cut Home to A
+    """
+  expected = """
+    Order: queue (one message at a time, oldest first)
+
+    192.0.2.0/24 settles after 0 steps.
+      Home has no route
+      A has no route
+      B has no route
+      C has no route
+      Far originates it
+
+    Then originate 192.0.2.0/24 at Home (line 28)
+
+    192.0.2.0/24 oscillates: the whole state after step 12 comes back after step 30.
+      Home originates it
+      A keeps changing its mind
+        it chooses [B Home] (preference 200)
+        it chooses [Home]
+      B keeps changing its mind
+        it chooses [Home]
+        it chooses [C Home] (preference 200)
+      C keeps changing its mind
+        it chooses [A Home] (preference 200)
+        it chooses [Home]
+      Far originates it
+
+    Not reached, since it hasn't settled: cut Home to A (line 29)
+    """
+  expect_report("- --brief --changes", input, 3, expected)
+}
+
+test "a run that's given up on after an event lists no changes" with scenarios {
+  input = """
+    network A; network B; link A to B
+    then originate ::/0 at A
+    then cut A to B
+    """
+  expected = """
+    Order: rounds (all waiting messages arrive at once)
+
+    ::/0 settles after 0 steps.
+      A has no route
+      B has no route
+
+    Then originate ::/0 at A (line 2)
+
+    ::/0 is undecided: after 1 step it hasn't settled or been seen to repeat.
+
+    Not reached, since it hasn't settled: cut A to B (line 3)
+    """
+  expect_report("- --changes --order rounds --max-steps 1", input, 4, expected)
+}
