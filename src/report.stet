@@ -180,14 +180,17 @@ fn print_verdict(verdict: Verdict, earlier: List<Choice>?, settings: Settings) -
   steps = verdict.steps.with_noun("step", "steps")
   match verdict.outcome {
     :settles => {
-      Console.print("\n{prefix} settles after {steps}.")
       if earlier is some(choices) {
         changed = settled_report.changed_networks(choices, verdict.run.exchange.state.choices)
+        remark: Str = if changed.is_empty() { ", and no choice changes" } else { "" }
+        Console.print("\n{prefix} settles after {steps}{remark}.")
         settled_report.print_changes(verdict.run.exchange, changed, choices, settings.is_brief)
       } else {
+        Console.print("\n{prefix} settles after {steps}.")
         settled_report.print_choices(verdict.run.exchange, settings.is_brief)
       }
 
+      // An event can start or end a leak without changing any choice, so leaks are always listed.
       leaks = settled_leaks(verdict.run.exchange)
       print_leaks(verdict.run.exchange.topology.value, leaks, settings.is_brief)
       if leaks.is_empty() { :clean } else { :leak }

@@ -211,3 +211,264 @@ test "a run that's given up on after an event lists no changes" with scenarios {
     """
   expect_report("- --changes --order rounds --max-steps 1", input, 4, expected)
 }
+
+test "an event that changes no choice gets one line" with scenarios {
+  input = """
+    order queue
+    link Shop customer of Main
+    link Shop customer of Backup
+    link Backup customer of Transit
+    link Transit peer of Main
+    network Shop \{
+      originate 192.0.2.0/24
+      export \{
+        if to Backup then tag last-resort
+        if from self or from customer or to customer then accept
+        reject
+      }
+    }
+    network Main \{
+      import \{
+        if from customer then prefer 200
+        if tagged last-resort then prefer 50, untag last-resort
+      }
+      export \{
+        if from self or from customer or to customer then accept
+        reject
+      }
+    }
+    network Backup \{
+      import \{
+        if from customer then prefer 200
+        if tagged last-resort then prefer 50, untag last-resort
+      }
+      export \{
+        if from self or from customer or to customer then accept
+        reject
+      }
+    }
+    network Transit \{
+      import \{
+        if from customer then prefer 200
+        if tagged last-resort then prefer 50, untag last-resort
+      }
+      export \{
+        if from self or from customer or to customer then accept
+        reject
+      }
+    }
+    then cut Shop to Backup
+    then restore Shop to Backup
+    then cut Shop to Main
+    then restore Shop to Main
+    """
+  expected = """
+    Order: queue (one message at a time, oldest first)
+
+    192.0.2.0/24 settles after 8 steps.
+      Shop originates it
+      Main chooses [Shop] (preference 200)
+      Backup chooses [Shop] (preference 50)
+      Transit chooses [Backup Shop] (preference 200)
+
+    Then cut Shop to Backup (line 44)
+
+    192.0.2.0/24 settles after 5 steps.
+      Backup chooses [Transit Main Shop]
+        before, it chose [Shop] (preference 50)
+      Transit chooses [Main Shop]
+        before, it chose [Backup Shop] (preference 200)
+
+    Then restore Shop to Backup (line 45)
+
+    192.0.2.0/24 settles after 2 steps, and no choice changes.
+
+    Then cut Shop to Main (line 46)
+
+    192.0.2.0/24 settles after 8 steps.
+      Main chooses [Transit Backup Shop]
+        before, it chose [Shop] (preference 200)
+      Backup chooses [Shop] (preference 50)
+        before, it chose [Transit Main Shop]
+      Transit chooses [Backup Shop] (preference 200)
+        before, it chose [Main Shop]
+
+    Then restore Shop to Main (line 47)
+
+    192.0.2.0/24 settles after 3 steps.
+      Main chooses [Shop] (preference 200)
+        before, it chose [Transit Backup Shop]
+    """
+  expect_report("- --brief --changes", input, 0, expected)
+}
+
+test "an origin that comes or goes has the choice from before the event" with scenarios {
+  input = """
+    order queue
+    link A to B
+    link B to C
+    network A \{
+      originate 192.0.2.0/24
+    }
+    network B \{
+    }
+    network C \{
+    }
+    then originate 198.51.100.0/24 at C
+    then originate 192.0.2.0/24 at C
+    then cut B to C
+    then withdraw 192.0.2.0/24 at A
+    """
+  expected = """
+    Order: queue (one message at a time, oldest first)
+
+    192.0.2.0/24 settles after 4 steps.
+      A originates it
+      B chooses [A]
+      C chooses [B A]
+
+    Then originate 192.0.2.0/24 at C (line 12)
+
+    192.0.2.0/24 settles after 1 step.
+      C originates it
+        before, it chose [B A]
+
+    Then cut B to C (line 13)
+
+    192.0.2.0/24 settles after 2 steps, and no choice changes.
+
+    Then withdraw 192.0.2.0/24 at A (line 14)
+
+    192.0.2.0/24 settles after 2 steps.
+      A has no route
+        before, it was an origin
+      B has no route
+        before, it chose [A]
+
+    198.51.100.0/24 settles after 0 steps.
+      A has no route
+      B has no route
+      C has no route
+
+    Then originate 198.51.100.0/24 at C (line 11)
+
+    198.51.100.0/24 settles after 4 steps.
+      A chooses [B C]
+        before, it had no route
+      B chooses [C]
+        before, it had no route
+      C originates it
+        before, it had no route
+
+    Then cut B to C (line 13)
+
+    198.51.100.0/24 settles after 4 steps.
+      A has no route
+        before, it chose [B C]
+      B has no route
+        before, it chose [C]
+    """
+  expect_report("- --brief --changes", input, 0, expected)
+}
+
+test "a trace has every message, even if no choice changes" with scenarios {
+  input = """
+    order queue
+    link Home to A
+    link A to B
+    network Home \{
+      originate 192.0.2.0/24
+    }
+    network A \{
+    }
+    network B \{
+      import \{
+        reject
+      }
+    }
+    then cut A to B
+    then cut Home to A
+    then restore A to B
+    """
+  expected = """
+    Order: queue (one message at a time, oldest first)
+
+    192.0.2.0/24, step by step:
+      Step 1
+        Home -> A: announce [Home]
+        A now chooses [Home]
+      Step 2
+        A -> Home: announce [A Home], dropped as a loop
+      Step 3
+        A -> B: announce [A Home], rejected by line 11
+
+    192.0.2.0/24 settles after 3 steps.
+      Home originates it
+      A chooses [Home]
+      B has no route
+
+    Then cut A to B (line 14)
+
+    192.0.2.0/24, step by step:
+      Step 1
+        A -> B: withdraw
+
+    192.0.2.0/24 settles after 1 step, and no choice changes.
+
+    Then cut Home to A (line 15)
+
+    192.0.2.0/24, step by step:
+      Step 1
+        Home -> A: withdraw
+        A now has no route
+      Step 2
+        A -> Home: withdraw
+
+    192.0.2.0/24 settles after 2 steps.
+      A has no route
+        before, it chose [Home]
+
+    Then restore A to B (line 16)
+
+    192.0.2.0/24 settles after 0 steps, and no choice changes.
+    """
+  expect_report("- --brief --trace --changes", input, 0, expected)
+}
+
+test "a leak is listed for as long as it lasts, even if no choice changes" with scenarios {
+  input = """
+    network Home \{ originate ::/0 }; network Mill; network Metro; network Idle
+    link Home to Metro; link Mill customer of Home, Metro; link Idle to Home, Metro
+    then cut Mill to Metro
+    then restore Mill to Metro
+    then cut Idle to Metro
+    """
+  expected = """
+    Order: rounds (all waiting messages arrive at once)
+
+    ::/0 settles after 2 steps.
+      Home originates it
+      Mill chooses [Home]
+      Metro chooses [Home]
+      Idle chooses [Home]
+
+      Leak: Mill passes a route from its provider Home to its provider Metro
+
+    Then cut Mill to Metro (line 3)
+
+    ::/0 settles after 1 step, and no choice changes.
+
+    Then restore Mill to Metro (line 4)
+
+    ::/0 settles after 1 step, and no choice changes.
+
+      Leak: Mill passes a route from its provider Home to its provider Metro
+
+    Then cut Idle to Metro (line 5)
+
+    ::/0 settles after 1 step, and no choice changes.
+
+      Leak: Mill passes a route from its provider Home to its provider Metro
+    """
+  expect_report("- --changes --brief --order rounds", input, 1, expected)
+}
