@@ -64,10 +64,19 @@ fn leak_text(
   )
 }
 
-fn settled_text(world: World, now: Snapshot) -> Text {
+fn before_text(choice: Advert?) -> Text {
+  advert = choice else return "    before, it had no route\n"
+  if advert.path.is_empty() { return "    before, it was an origin\n" }
+  "    before, it chose {shown(advert)}\n"
+}
+
+// If there's an `earlier` state, it leaves out the networks that had the same choice then.
+fn settled_text(world: World, now: Snapshot, earlier: Snapshot?) -> Text {
   var text = "", leaks = ""
   for to in 0..world.size {
     choice = now.chosen.get(to)
+    if earlier is some(was) and was.chosen.get(to) == choice { continue }
+
     var reasons = "", others = ""
     for from in 0..world.size {
       (sent, is_sent, _) = world.exported(now, from, to) else continue
@@ -87,6 +96,7 @@ fn settled_text(world: World, now: Snapshot) -> Text {
     }
 
     text += "  N{to} {choice_text(choice)}\n{reasons}{others}"
+    if earlier is some(was) { text += before_text(was.chosen.get(to)) }
   }
 
   for (from, to) in world.roles.keys().sorted() {
@@ -208,16 +218,18 @@ fn cycle_text(world: World, history: [Snapshot], first: Int) -> Text {
   "{text}\n  The cycle:\n{steps_text(world, history, first)}"
 }
 
-// Leaves the choices and the leaks' headings.
+// Leaves the choices, the earlier ones and the leaks' headings.
 fn without_reasons(text: Str) -> Text {
   lines = text.cut_text("\n  Waiting after").0.lines().filter(line => {
-    not line.starts_with("    ") or (line.starts_with("    it ") and not line.contains("traffic"))
+    not line.starts_with("    ")
+      or line.starts_with("    before, ")
+      or (line.starts_with("    it ") and not line.contains("traffic"))
   })
 
   lines.map(line => "{line}\n").join("")
 }
 
-pub data Options { is_brief: Bool, is_traced: Bool }
+pub data Options { is_brief: Bool, is_traced: Bool, only_changes: Bool }
 
 // Returns the part of the report that's about this world's prefix, and the most steps that it took
 // to settle or to repeat.
@@ -235,21 +247,31 @@ pub fn prefix_report(take world: World, events: [Event], options: Options) -> (T
       world.toggle(event.change)
     }
 
+    earlier: Snapshot? = if options.only_changes and stage > 0 { now } else { none }
     for network in 0..world.size { world.think(edit now, network) }
     history = world.history(now)
     now = history[history.size - 1]
-    text += stage_text(world, history, options)
+    text += stage_text(world, history, earlier, options)
     most_steps = max(most_steps, history.size - 1)
   }
 
   (text, most_steps)
 }
 
-fn stage_text(world: World, history: [Snapshot], options: Options) -> Text {
+fn stage_text(world: World, history: [Snapshot], earlier: Snapshot?, options: Options) -> Text {
   last = history.size - 1
   first = history.find(history[last]) else panic("it's in the list")
   (verdict, details) = if history[last].waiting.is_empty() {
-    ("settles after {last.with_noun("step", "steps")}", settled_text(world, history[last]))
+    ending: Str = if earlier?.chosen == history[last].chosen {
+      ", and no choice changes"
+    } else {
+      ""
+    }
+
+    (
+      "settles after {last.with_noun("step", "steps")}{ending}",
+      settled_text(world, history[last], earlier),
+    )
   } else {
     (
       "oscillates: the whole state after step {first} comes back after step {last}",

@@ -200,6 +200,7 @@ fn check_scenario(seed: Int, options: Options) -> Text {
   var arguments = "-"
   if options.is_brief { arguments += " --brief" }
   if options.is_traced { arguments += " --trace" }
+  if options.only_changes { arguments += " --changes" }
 
   input = lines.join("\n")
   result = run_command(arguments, input: input)
@@ -223,9 +224,8 @@ test "reports on random networks match the model's" with scenarios {
   set_time_limit(120s)
   var reports = List<Text>()
   scenarios.run(main.main, autostart: false, () => {
-    for seed in 0..1500 {
-      reports.push(check_scenario(seed, Options { is_brief: false, is_traced: false }))
-    }
+    options = Options { is_brief: false, is_traced: false, only_changes: false }
+    for seed in 0..1500 { reports.push(check_scenario(seed, options)) }
   })
 
   // The sample has plenty of clean results, leaks and oscillations, and of each order's cycles.
@@ -237,6 +237,22 @@ test "reports on random networks match the model's" with scenarios {
   expect cycles.count(it => it.contains("Leak")) >= 50
   for order in ["queue", "rounds", "turns"] {
     expect reports.count(it => it.starts_with("Order: {order}") and it.contains("oscillates")) >= 10
+  }
+}
+
+test "changes on random networks match the model's" with scenarios {
+  set_time_limit(120s)
+  var reports = List<Text>()
+  scenarios.run(main.main, autostart: false, () => {
+    for seed in 0..500 {
+      options = Options { is_brief: seed % 2 == 1, is_traced: seed % 4 >= 2, only_changes: true }
+      reports.push(check_scenario(seed, options))
+    }
+  })
+
+  // The sample has plenty of each earlier choice, and of unchanged ones with and without leaks.
+  for kind in ["it chose", "it had no", "it was an", "changes.\n\nThen", "changes.\n\n  Leak"] {
+    expect reports.count(it => it.contains(kind)) >= 50
   }
 }
 
@@ -274,6 +290,41 @@ test "a trace has every step that a verdict counts, once and in order" with scen
 
 fn first_number(text: Str) -> Int {
   text.cut(' ').0.trim_suffix(".").to_int() else panic("it starts with a number")
+}
+
+// Rebuilds the full brief report from one with --changes, as a reader would. Each `before` line has
+// to agree with the table so far.
+fn with_changes_put_in(report: Str) -> Text {
+  var paragraphs = List<Text>(), choices = Map<Text, Text>(), is_after_event = false
+  for paragraph in report.trim_end().split_text("\n\n") {
+    lines = paragraph.lines()
+    if lines[0].starts_with("Then ") { is_after_event = true }
+    if not lines[0].contains(" settles after ") {
+      if lines[0].contains(" oscillates") { is_after_event = false }
+      paragraphs.push(paragraph)
+      continue
+    }
+
+    for entry in lines[1..].chunks(if is_after_event { 2 } else { 1 }) {
+      (name, some(choice)) = entry[0].trim().cut(' ') else panic("a choice follows the name")
+      if is_after_event {
+        earlier = entry[1]
+          .replace("    before, it ", "")
+          .replace("chose", "chooses")
+          .replace("had no", "has no")
+          .replace("was an origin", "originates it")
+        expect earlier == choices[name] and earlier != choice
+      }
+
+      choices[name] = choice
+    }
+
+    rows = choices.map((name, choice) => "\n  {name} {choice}").join("")
+    paragraphs.push(lines[0].replace(", and no choice changes", "") + rows)
+    is_after_event = false
+  }
+
+  paragraphs.join("\n\n") + "\n"
 }
 
 fn random_block(edit rng: random.Rng) -> Block {
@@ -360,6 +411,11 @@ fn check_traffic(seed: Int) -> Text {
   expect result.stdout == "{above.stdout}\nExpectations:\n{section}" and result.stderr == ""
   expect result.exit_code
     == if above.exit_code != 3 and section.contains(" fails") { 5 } else { above.exit_code }
+
+  // Nothing is lost by showing only the changes: no choice, leak, result or exit code.
+  changes = run_command("- --brief --changes", input: lines.join("\n"))
+  expect with_changes_put_in(changes.stdout) == result.stdout
+  expect changes.exit_code == result.exit_code and changes.stderr == ""
 
   section
 }
