@@ -103,6 +103,11 @@ fn run_event(
   edit exchange: Exchange,
   settings: Settings,
 ) -> Finding {
+  // What's shown as a network's earlier choice is the one that it had just before the event.
+  claim before settled_report.print_changes(_, _, shown, _) {
+    shown == (old exchange).state.choices
+  }
+
   // This has to come first, since a network that starts or stops originating chooses again at once.
   earlier: List<Choice>? = if settings.only_changes { exchange.state.choices } else { none }
   apply(change, edit exchange)
@@ -143,6 +148,11 @@ fn run_stage(
   earlier: List<Choice>?,
   settings: Settings,
 ) -> Finding {
+  // The state that's left for later events and for expectations only depends on the search.
+  spec search =
+    verdicts.decide(Run(old exchange, scenario.order, scenario.turns), settings.max_steps)
+  claim exchange == search.run.exchange
+
   start = Run(exchange, scenario.order, scenario.turns)
   _ = Stdout.flush()  // If this fails, so does main's, which reports it.
   verdict = verdicts.decide(start, settings.max_steps)
@@ -175,6 +185,9 @@ fn print_verdict(verdict: Verdict, earlier: List<Choice>?, settings: Settings) -
     :oscillates(_) => Finding.oscillation
     :undecided => Finding.undecided
   }
+
+  // However few choices are listed, a settled verdict has all its leaks.
+  claim if verdict.outcome is :settles { print_leaks(leaks: settled_leaks(ending)) called }
 
   prefix = verdict.run.exchange.prefix
   steps = verdict.steps.with_noun("step", "steps")

@@ -3,7 +3,7 @@ import ./decision { Choice, Offer }
 import ./exchange { Exchange }
 import ./hearings { Hearing, hear }
 import ./routes { NetworkId }
-import ./topology { Topology }
+import ./topology { Topology, is_ascending }
 import ./wording { choice_text, earlier_choice_text, print_clauses, route_text }
 
 pub fn print_choices(exchange: Exchange, is_brief: Bool) {
@@ -15,6 +15,8 @@ pub fn print_choices(exchange: Exchange, is_brief: Bool) {
 // Returns the networks whose choices differ, in declaration order.
 pub fn changed_networks(earlier: [Choice], now: [Choice]) -> List<NetworkId> {
   require earlier.size == now.size
+  claim is_ascending(result) and every network in result { network < now.size }
+  claim every network, choice in now { result.has(network) == (choice != earlier[network]) }
 
   var changed = List<NetworkId>()
   for network, choice in now {
@@ -27,6 +29,12 @@ pub fn changed_networks(earlier: [Choice], now: [Choice]) -> List<NetworkId> {
 // Prints just the `changed` networks, each with its earlier choice.
 pub fn print_changes(exchange: Exchange, changed: [NetworkId], earlier: [Choice], is_brief: Bool) {
   proved require exchange.is_settled()
+
+  // A reader who keeps the earlier choices of the networks that aren't listed is never misled.
+  proved require earlier.size == exchange.state.choices.size
+  proved require every network, choice in exchange.state.choices {
+    changed.has(network) or earlier[network] == choice
+  }
 
   for network in changed {
     print_choice(exchange, network, is_brief)
