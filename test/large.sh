@@ -63,6 +63,13 @@ for when in start later; do
   count out " to 10.199.1.0 visits " 1000
 done
 
+# The same networks and prefixes, with a cut that sends N999 through N998. That changes its routes
+# to 198 prefixes, and 998 networks' routes to its own. The routes between those two stay.
+traffic start
+echo "link N998 to N999; then cut N499 to N999" >> traffic
+run 5 traffic --brief --changes
+count out "    before, it chose " $((198 + 998))
+
 # A withdrawal in a full mesh, where each network tries stale paths before it gives up.
 awk 'BEGIN {
   print "network N0 { originate ::/0 }; then withdraw ::/0 at N0"
