@@ -58,8 +58,8 @@
 - A leak that's announced in a cycle, but always replaced before it's read, is listed after the
   others, with what its receiver would have done.
 - The reasons for a choice leave out paths that contain the network. `--trace` shows them.
-- To `--changes`, a choice differs if its path, preference, length or tags do. A network that leaves
-  its choice after an event, and is back at it once things settle, isn't listed.
+- `--changes` doesn't list a network that leaves its choice after an event, and is back at it once
+  things settle.
 - With several verdicts, the exit code is the first of 3, 4, 5, 1 and 0 that applies.
 - An expectation's point goes by the order of the statements, even on one line. A prefix that hasn't
   settled stays so at every later point. Until an event first originates a prefix, nobody has a

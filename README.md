@@ -14,6 +14,7 @@ them from settling. The file can also say where traffic should go, and have that
     tmp/parley examples/hijack.routes --brief          # a longer prefix that steals traffic
 
 `--brief` leaves out the reasons, `--trace` adds every message, and `--order` overrules the file.
+`--changes` shows [only what each event changes](#showing-only-what-an-event-changes).
 A large cycle can take very long to find, so `--max-steps N` gives up on a run after N steps. A file
 named `-` is standard input.
 
@@ -116,6 +117,30 @@ report, with each offending sender's lowest offending address, and the prefix us
       Line 11 is unknown: expect A to reach 192.0.2.0/24
         192.0.2.0/24 hasn't settled
 
+## Showing only what an event changes
+
+With `--changes`, a prefix's first verdict is printed in full. When it settles after an event, only
+the networks whose choice differs from the one just before that event are listed. Each has its
+reasons, unless `--brief` is given, and then its earlier choice. This is part of the report for
+`examples/wedgie.routes --brief --changes`:
+
+    Then cut Shop to Backup (line 26)
+
+    192.0.2.0/24 settles after 5 steps.
+      Backup chooses [Transit Main Shop]
+        before, it chose [Shop] (preference 50)
+      Transit chooses [Main Shop]
+        before, it chose [Backup Shop] (preference 200)
+
+The other forms are `before, it had no route` and `before, it was an origin`. A network whose choice
+is the same isn't listed, even if its other offers have changed. If no choice changes, the verdict is:
+
+    192.0.2.0/24 settles after 2 steps, and no choice changes.
+
+Every settled verdict still lists all its leaks, even that one, since an event can start a leak
+without changing any choice. The rest of the report and the exit code are as they are without the
+option, and it combines with all the others.
+
 ## What's proved, and what's tested
 
 Proved of the simulator, for any network, policies and order of delivery. The proofs are about calls
@@ -151,6 +176,9 @@ that return, so they don't show that a run ends, or that it never panics.
   point where it doesn't hold. It's unknown exactly when an overlapping prefix hasn't settled there,
   and lists just those prefixes. A failure has every offending sender, with its lowest offending
   address, and each packet really goes the way that's given, and really offends.
+- **Changes.** With `--changes`, the networks found to have changed are exactly those whose settled
+  choice differs, in declaration order. The earlier choices are those from just before the event.
+  However few networks are listed, all of a settled verdict's leaks are passed on to be printed.
 - **Mistakes.** Once the parser finds one, nothing is run, no report is printed and the exit code is 2.
 - **Output.** What's been printed is flushed before each search and at the end. If the last flush
   says that any was lost, the exit code is 101, whatever the verdict.
@@ -168,15 +196,20 @@ Where the proofs stop, so that these are only tested:
 - For expectations, that each overlapping prefix's choices are recorded, and under the right point.
   Also that a failure lists its senders once each and in order, and that expectations change nothing
   in the report above their section.
+- For `--changes`, printing each network that was found with its `before` line, and saying when no
+  choice changes. Also that it never alters the exit code or the results of expectations.
 - That a verdict is reached.
 
 Checked as it runs: that no two links join the same networks, which the parser has already refused.
 
 The tests compare reports with a separate plain simulator's, on 1,500 random networks and on more
-with `--brief` and `--trace`. They compare every line below the one that states the order, cycles
-included, and try each network with `--max-steps`. Those networks have 3 to 6 members. A script runs
-one of 75,000, and checks its exit code and that every network gets a route.
+with `--brief`, `--trace` and `--changes`. They compare every line below the one that states the
+order, cycles included, and try each network with `--max-steps`. Those networks have 3 to 6 members.
+A script runs one of 75,000, and checks its exit code and that every network gets a route.
 
 Expectations are compared with a plain model's too, on 1,000 more random networks with nested
 prefixes and eight events each. That model sends a packet to every address of a block of 16. A script
 checks `expect * to reach 0.0.0.0/0` on 1,000 networks with 200 prefixes, which takes under a second.
+
+Each of those random networks is also run with `--brief --changes`. Putting the changes into the first
+tables has to give back the whole `--brief` report, and each `before` line has to match the table.
