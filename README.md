@@ -143,8 +143,8 @@ option, and it combines with all the others.
 
 ## What's proved, and what's tested
 
-Proved of the simulator, for any network, policies and order of delivery. The proofs are about calls
-that return, so they don't show that a run ends, or that it never panics.
+Proved of the simulator, for any network, policies and order of delivery. The proofs don't show that
+a run ends, how long it takes, or that it never crashes.
 
 - **Loops.** No network ever holds or chooses a path that contains itself, and no policy can alter
   which networks are on a path.
@@ -158,14 +158,16 @@ that return, so they don't show that a run ends, or that it never panics.
 - **Oscillation.** It's reported only if the whole state, with its waiting messages, is exactly the
   same at the two steps found. Some network changes its choice in between, and the run would never
   settle. Only a state with nothing waiting is reported as settled.
-- **Clauses.** Those found for a route are all the ones that acted on it, in order, in the sender's
-  export program and the receiver's import program. By themselves they'd give the same result. In a
-  settled network, a choice matches the clauses of its own route and no other's.
+- **Clauses.** The clauses found for a route are exactly those that acted on it on its last link, in
+  order: the sender's export clauses, and then the receiver's import clauses. Deleting the rest of
+  those two programs wouldn't change what they do to it. Once things settle, each choice is matched
+  with its own route's clauses.
 - **Patterns.** The matcher says that a path fits a pattern exactly when it does, with `?` and `*` as
   above.
-- **Leaks.** In a settled network, every leak is found once, and nothing else is. That leaves out a
-  route whose receiver is already on its path. In a cycle, no leak is missed, at whichever step it's
-  announced.
+- **Leaks.** Once things settle, every leak is found once, and nothing else is. A route whose receiver
+  is already on its path doesn't count. In a cycle, if a network leaks from one neighbor to another at
+  any step, that's found. But only one such route is shown, so the leak may be shown as rejected
+  though another route gets through. Leaks that end before things settle or cycle aren't looked for.
 - **Events.** Applying one changes the link, in both directions, or the origin that it names, and no
   other. It delivers no message, and nobody loses an offer until the news is read.
 - **Packets.** At each network, a packet follows the settled choice for the longest prefix that
@@ -180,25 +182,25 @@ that return, so they don't show that a run ends, or that it never panics.
   choice differs, in declaration order. The earlier choices are those from just before the event.
   However few networks are listed, all of a settled verdict's leaks are passed on to be printed.
 - **Mistakes.** Once the parser finds one, nothing is run, no report is printed and the exit code is 2.
-- **Output.** What's been printed is flushed before each search and at the end. If the last flush
-  says that any was lost, the exit code is 101, whatever the verdict.
+- **Output.** The report so far is written out before work starts on each verdict. If any of the
+  report couldn't be written, the exit code is 101, whatever the verdict.
 
 Where the proofs stop, so that these are only tested:
 
-- Reading the file, which includes finding its mistakes and their lines and columns, and handing its
-  links, origins, order, events and expectations to the simulator.
+- Reading the file and the options, which includes finding mistakes and their lines and columns.
+- That the simulator is given the links, policies, origins and order that were read, and that every
+  prefix, event and expectation gets its turn.
 - What each condition and action does, apart from matching a pattern. The proofs about policies take
   those as they're written.
-- Turning what was found into text, and combining several verdicts into one exit code.
+- Turning what was found into the report's text, and verdicts and expectations into the exit code.
 - In a cycle, gathering the choices and clauses, that nothing else is called a leak, which route a
   leak is shown with, and that it's the first and shortest cycle.
 - Which networks' traffic a leak draws, and the reason given for passing over an offer.
-- For expectations, that each overlapping prefix's choices are recorded, and under the right point.
-  Also that a failure lists its senders once each and in order, and that expectations change nothing
-  in the report above their section.
+- That packets and expectations are judged by the choices of every overlapping prefix, as they were
+  at the right point. Also that a failure lists its senders once each and in order, and that
+  expectations change nothing in the report above their section.
 - For `--changes`, printing each network that was found with its `before` line, and saying when no
   choice changes. Also that it never alters the exit code or the results of expectations.
-- That a verdict is reached.
 
 Checked as it runs: that no two links join the same networks, which the parser has already refused.
 
