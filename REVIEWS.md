@@ -91,3 +91,107 @@ README.md or NOTES.md allows each of these, but each could hurt a user. All were
   output and a full disk.
 - A withdrawal among 75,000 networks (6 to 14 s, by order), an oscillation among 10,000 (under 2 s),
   and a network with 10,000 neighbors (0.2 s).
+
+## 2027-01-09, a second look
+
+One more bug, which is also about time. No wrong choice, verdict or expectation, and no lost output
+or panic, was found. The bug above is still open: that run took 14 min this time, beside another.
+
+### Bug: one withdrawal among 250 networks takes over three minutes
+
+Every network links to every other, with no policies. That's the textbook experiment on how slowly a
+withdrawal spreads, and test/large.sh runs it with 50 networks.
+
+    awk -v n=250 'BEGIN {
+      print "network N0 { originate 192.0.2.0/24 }; then withdraw 192.0.2.0/24 at N0"
+      for (i = 1; i < n; i++) {
+        print "network N" i
+        for (j = 0; j < i; j++) print "link N" i " to N" j
+      }
+    }' > tmp/mesh.routes
+    tmp/main tmp/mesh.routes --brief
+
+**Right answer:** the same 507 lines in seconds. The withdrawal does need 11,609,625 steps in the
+default order, but a throwaway C program, for networks without policies, took those same steps in
+2.4 s.
+
+**What it did:** it took 3 min 15 s and 3 min 40 s in two runs, with no output after the `Then` line
+until the end. This isn't the bug above, since there's one prefix and one event, or item 5, since it
+settles. Each step gets slower as the mesh grows. `--order rounds` takes 2 s, and `turns` takes 5 s.
+
+| `n` | Steps after the withdrawal | Time | For each step |
+|-|-|-|-|
+| 50 | 89,425 | 0.2 s | 2 µs |
+| 100 | 732,600 | 2.5 s | 3 µs |
+| 200 | 5,930,200 | 69 s | 12 µs |
+| 250 | 11,609,625 | 195 s | 17 µs |
+
+### For the owner to decide
+
+These go on from the seven above. Nothing written rules them out, but each could hurt a user. All
+were seen.
+
+8. **"It draws traffic from" can disagree with where packets go.** That line only looks at the leaked
+   prefix, which neither README.md nor NOTES.md says. It misses a customer that has just a default
+   route. In examples/leak.routes, replace the last line with the three below. The leak `draws
+   traffic from Metro` alone, yet the same report shows School's packet going through Mill.
+
+       network School { import { if not prefix is 0.0.0.0/0 then reject } }
+       then originate 0.0.0.0/0 at Metro
+       expect School not to reach 203.0.113.0/24 via Mill
+
+   It also names networks whose traffic has been won back by longer prefixes. Here the leak `draws
+   traffic from V`, while the expectation holds that no packet passes through L.
+
+       network Home { originate 10.0.0.0/24, 10.0.0.0/25, 10.0.0.128/25 }
+       network L { export { if not prefix is 10.0.0.0/24 then reject } }
+       network V { import { if from customer then prefer 200 } }
+       link L customer of Home, V; link Home peer of V
+       expect * not to reach 10.0.0.0/24 via L
+
+9. **One `to` link hides a leak.** L and M, say two networks of one company, carry V's traffic from
+   one provider to another. No leak is reported, and the exit code is 0.
+
+       network Home { originate 192.0.2.0/24 }; network L; network M; network V
+       link L customer of Home; link L to M; link M customer of V
+
+10. **A slip of the pen can switch a check off, with no warning.** The tag and the prefix are each
+    mistyped here. B gets the route that was meant to stay at A, the expectation holds, and the exit
+    code is 0. A condition that can never hold is as silent, such as `from B` where B isn't a
+    neighbor, or `path is [Home]` in A's export program.
+
+        network Home { originate 192.0.2.0/24; export { tag no-export } }; network B
+        network A { export { if tagged no_export then reject } }; link A to Home, B
+        expect B not to reach 192.0.3.0/24
+
+11. **One expectation can cost gigabytes.** Put `expect N0 not to reach 10.0.0.0/16 via N999` at the
+    top of the first review's tmp/sweep.routes. It's checked only before the first event, yet the
+    run's memory goes from under 15 MB to 3.5 GB.
+
+12. **A cycle can fill the screen, or the disk, without `--trace`.** Every step of it is printed. One
+    ring as in item 5, with 101 members, gives 140,695 lines, and one with 1,001 gives 470 MB. Only
+    `--brief` stops that, and it drops the clauses too.
+
+13. **`always` shows only the first event that breaks it,** as its ticket asked. So trying each
+    link's failure finds one weak link per run. Here it names the cut that strands B, and not the
+    later one that strands everybody but Home.
+
+        network Home { originate 192.0.2.0/24 }; network A; network B; link A to Home, B
+        always expect * to reach 192.0.2.0/24
+        then cut A to B; then restore A to B
+        then cut A to Home
+
+### What else was tried
+
+- The parts of the report that the first review only read by hand. A separate model wrote all that's
+  below the `Order` line: the reasons, the leaks with their order and traffic, `--trace` and cycles.
+  It ran on 4,000 random files of 4 to 12 networks, with up to five events, in every order and every
+  mix of `--brief`, `--trace` and `--changes`. They were built to oscillate, and 994 did, with 32
+  leaks that are never read. All the text and exit codes agreed. They had no expectations, named
+  policies or conditions on prefixes.
+- Other kinds of size, each under 10 s: 200,000 prefixes, 200,000 expectations on 1,000 networks,
+  20,000 prefixes with an event or an expectation each, a filter of 2,000 clauses shared by 1,000
+  networks, and 40,000 customers of the same two providers.
+- A withdrawal in random networks of customers and providers, where some have no export filter. With
+  10,000 networks and a tenth unfiltered, it took 68 s for 18 million steps.
+- Odd, repeated and out-of-range options, odd ways to write a prefix, and a comment inside a clause.
