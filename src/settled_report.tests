@@ -1,13 +1,6 @@
 // These run the real main with --changes. Most are the cases that came with the request for it.
-import server/scenarios { CommandResult, run_command }
-import ./main
-
-fn expect_report(arguments: Str, input: Str, exit_code: u8, expected: Str) {
-  scenarios.run(main.main, autostart: false, () => {
-    expect run_command(arguments, input: input)
-      == CommandResult { exit_code, stdout: "{expected}\n" }
-  })
-}
+import server/scenarios
+import ./commands { expect_report }
 
 test "a changed choice has its reasons, and then the earlier choice" with scenarios {
   input = """

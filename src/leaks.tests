@@ -1,0 +1,198 @@
+// These run the real main, on cases that came with a report of misleading lines about leaks.
+import server/scenarios
+import ./commands { expect_report }
+
+test "a packet can pass through a leaker that isn't on its sender's chosen path" with scenarios {
+  input = """
+    order queue
+    link Cloud customer of Backbone
+    link Backbone peer of Metro
+    link Mill customer of Backbone
+    link Mill customer of Metro
+    link School customer of Metro
+    network Cloud \{
+      originate 192.0.2.0/24
+    }
+    network Backbone \{
+      export \{
+        if from self or from customer or to customer then accept
+        reject
+      }
+    }
+    network Metro \{
+      originate 0.0.0.0/0
+      import \{
+        if from customer then prefer 200
+      }
+      export \{
+        if from self or from customer or to customer then accept
+        reject
+      }
+    }
+    network Mill \{
+      export \{
+        if from Metro then reject
+      }
+    }
+    network School \{
+      import \{
+        if not prefix is 0.0.0.0/0 then reject
+      }
+    }
+    expect School not to reach 192.0.2.0/24 via Mill
+    """
+  expected = """
+    Order: queue (one message at a time, oldest first)
+
+    192.0.2.0/24 settles after 11 steps.
+      Cloud originates it
+      Backbone chooses [Cloud]
+      Metro chooses [Mill Backbone Cloud] (preference 200)
+          Metro import, line 19: if from customer then prefer 200
+        passes over [Backbone Cloud] for a higher preference
+          Backbone export, line 12: if from self or from customer or to customer then accept
+      Mill chooses [Backbone Cloud]
+          Backbone export, line 12: if from self or from customer or to customer then accept
+      School has no route
+        rejects [Metro Mill Backbone Cloud]
+          Metro export, line 22: if from self or from customer or to customer then accept
+          School import, line 33: if not prefix is 0.0.0.0/0 then reject
+
+      Leak: Mill passes a route from its provider Backbone to its provider Metro
+        Metro admits [Mill Backbone Cloud] (preference 200)
+          Mill export: no clause applies
+          Metro import, line 19: if from customer then prefer 200
+        for this prefix, it's on the chosen path of Metro
+
+    0.0.0.0/0 settles after 7 steps.
+      Cloud chooses [Backbone Metro]
+          Backbone export, line 12: if from self or from customer or to customer then accept
+      Backbone chooses [Metro]
+          Metro export, line 22: if from self or from customer or to customer then accept
+        isn't offered [Mill Metro]
+          Mill export, line 28: if from Metro then reject
+      Metro originates it
+      Mill chooses [Metro]
+          Metro export, line 22: if from self or from customer or to customer then accept
+        passes over [Backbone Metro] for a shorter path
+          Backbone export, line 12: if from self or from customer or to customer then accept
+      School chooses [Metro]
+          Metro export, line 22: if from self or from customer or to customer then accept
+
+    Expectations:
+      Line 36 fails: expect School not to reach 192.0.2.0/24 via Mill
+        School to 192.0.2.0 visits School (0.0.0.0/0), Metro (192.0.2.0/24), Mill (192.0.2.0/24), Backbone (192.0.2.0/24), Cloud (192.0.2.0/24)
+    """
+  expect_report("-", input, 5, expected)
+}
+
+test "a leak can be on a chosen path that no packet takes" with scenarios {
+  input = """
+    order queue
+    link L customer of Home
+    link L customer of V
+    link Home peer of V
+    link W customer of V
+    network Home \{
+      originate 10.0.0.0/24, 10.0.0.0/25, 10.0.0.128/25
+    }
+    network L \{
+      export \{
+        if not prefix is 10.0.0.0/24 then reject
+      }
+    }
+    network V \{
+      import \{
+        if from customer then prefer 200
+      }
+    }
+    network W \{
+    }
+    expect * not to reach 10.0.0.0/24 via L
+    """
+  expected = """
+    Order: queue (one message at a time, oldest first)
+
+    10.0.0.0/24 settles after 8 steps.
+      Home originates it
+      L chooses [Home]
+      V chooses [L Home] (preference 200)
+          V import, line 16: if from customer then prefer 200
+        passes over [Home] for a higher preference
+      W chooses [V L Home]
+
+      Leak: L passes a route from its provider Home to its provider V
+        V admits [L Home] (preference 200)
+          L export: no clause applies
+          V import, line 16: if from customer then prefer 200
+        for this prefix, it's on the chosen path of V, W
+
+    10.0.0.0/25 settles after 6 steps.
+      Home originates it
+      L chooses [Home]
+        passes over [V Home] for a shorter path
+      V chooses [Home]
+        isn't offered [L Home]
+          L export, line 11: if not prefix is 10.0.0.0/24 then reject
+      W chooses [V Home]
+
+    10.0.0.128/25 settles after 6 steps.
+      Home originates it
+      L chooses [Home]
+        passes over [V Home] for a shorter path
+      V chooses [Home]
+        isn't offered [L Home]
+          L export, line 11: if not prefix is 10.0.0.0/24 then reject
+      W chooses [V Home]
+
+    Expectations:
+      Line 21 holds: expect * not to reach 10.0.0.0/24 via L
+    """
+  expect_report("-", input, 1, expected)
+}
+
+test "an old leak is listed again, even if no choice changes" with scenarios {
+  input = """
+    order queue
+    link L customer of Home
+    link L customer of V
+    link X to Home
+    link X to L
+    network Home \{
+      originate 192.0.2.0/24
+    }
+    network L \{
+    }
+    network V \{
+    }
+    network X \{
+    }
+    then cut X to L
+    """
+  expected = """
+    Order: queue (one message at a time, oldest first)
+
+    192.0.2.0/24 settles after 8 steps.
+      Home originates it
+      L chooses [Home]
+        passes over [X Home] for a shorter path
+      V chooses [L Home]
+      X chooses [Home]
+        passes over [L Home] for a shorter path
+
+      Leak: L passes a route from its provider Home to its provider V
+        V admits [L Home]
+          L export: no clause applies
+        for this prefix, it's on the chosen path of V
+
+    Then cut X to L (line 15)
+
+    192.0.2.0/24 settles after 2 steps, and no choice changes.
+
+      Leak: L passes a route from its provider Home to its provider V
+        V admits [L Home]
+          L export: no clause applies
+        for this prefix, it's on the chosen path of V
+    """
+  expect_report("- --changes", input, 1, expected)
+}
