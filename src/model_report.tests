@@ -114,6 +114,7 @@ fn loss(loser: Advert, winner: Advert) -> Text {
   "in a tie, since N{first} is declared first"
 }
 
+// It only speaks of this prefix's chosen paths, and not of where packets go.
 fn followers_text(now: Snapshot, to: Int, from: Int) -> Text {
   crossing = now.chosen.filter(
     (network, advert) => "N{network} {names(advert.path, " ")}".contains("N{to} N{from}")
@@ -121,7 +122,7 @@ fn followers_text(now: Snapshot, to: Int, from: Int) -> Text {
   if crossing.is_empty() {
     ""
   } else {
-    "    it draws traffic from {names(crossing.keys().sorted(), ", ")}\n"
+    "    for this prefix, it's on the chosen path of {names(crossing.keys().sorted(), ", ")}\n"
   }
 }
 
@@ -221,9 +222,7 @@ fn cycle_text(world: World, history: [Snapshot], first: Int) -> Text {
 // Leaves the choices, the earlier ones and the leaks' headings.
 fn without_reasons(text: Str) -> Text {
   lines = text.cut_text("\n  Waiting after").0.lines().filter(line => {
-    not line.starts_with("    ")
-      or line.starts_with("    before, ")
-      or (line.starts_with("    it ") and not line.contains("traffic"))
+    not line.starts_with("    ") or line.starts_with("    before, ") or line.starts_with("    it ")
   })
 
   lines.map(line => "{line}\n").join("")
