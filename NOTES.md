@@ -1,12 +1,7 @@
 # Notes
 
 ## Open questions about the spec
-- With `--changes`, should a verdict in which no choice changes still list its leaks? The ticket asks
-  for one line "with nothing under it", but rule 6 has every leak reported, and an event can start a
-  leak without changing a choice, as when a restored link carries a route that its receiver passes
-  over. For now rule 6 wins: that line is followed by the leaks, if there are any. That includes a
-  leak that an earlier verdict listed, since otherwise one that goes on would look like one that has
-  ended.
+None.
 
 ## Rules that must always hold
 1. No network accepts a path that already contains itself, whatever its policy says.
@@ -58,6 +53,7 @@
 - A leak that's announced in a cycle, but always replaced before it's read, is listed after the
   others, with what its receiver would have done.
 - The reasons for a choice leave out paths that contain the network. `--trace` shows them.
+- With `--changes`, a verdict lists old leaks as well as new ones, and nothing marks which are new.
 - `--changes` doesn't list a network that leaves its choice after an event, and is back at it once
   things settle.
 - With several verdicts, the exit code is the first of 3, 4, 5, 1 and 0 that applies.
