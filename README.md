@@ -87,6 +87,16 @@ and otherwise the offer with the highest preference, then the shortest length, t
 that's declared first. It tells each neighbor whenever what it exports to that neighbor changes.
 
 A **leak** is a route learned from a peer or a provider, and announced to a peer or a provider.
+Once things settle, the report says whose paths take it:
+
+    for this prefix, it's on the chosen path of Metro
+
+That line only knows the paths chosen for the leaked prefix, and not where packets go. It leaves out
+a network that reaches the leaker by a shorter prefix, such as a default route, and it names one
+whose traffic longer prefixes have all won back. To find whose packets really pass through a leaker,
+add an [expectation](#expectations) with `via`. If it fails, it lists each such sender, with a packet:
+
+    expect * not to reach 203.0.113.0/24 via Mill
 
 ## Expectations
 
@@ -195,7 +205,7 @@ Where the proofs stop, so that these are only tested:
 - Turning what was found into the report's text, and verdicts and expectations into the exit code.
 - In a cycle, gathering the choices and clauses, that nothing else is called a leak, which route a
   leak is shown with, and that it's the first and shortest cycle.
-- Which networks' traffic a leak draws, and the reason given for passing over an offer.
+- Whose chosen paths a leak is on, and the reason given for passing over an offer.
 - That packets and expectations are judged by the choices of every overlapping prefix, as they were
   at the right point. Also that a failure lists its senders once each and in order, and that
   expectations change nothing in the report above their section.

@@ -17,4 +17,4 @@ Order: queue (one message at a time, oldest first)
     Metro admits [Mill Backbone Cloud] (preference 200)
       Mill export: no clause applies
       Metro import, line 9: if from customer then prefer 200
-    it draws traffic from Metro, School
+    for this prefix, it's on the chosen path of Metro, School

@@ -148,9 +148,8 @@ fn print_effect(topology: Topology, leak: Leak) {
 
   print_clauses(topology, hearing)
   if not leak.followers.is_empty() {
-    Console.print(
-      "    it draws traffic from {leak.followers.map(id => topology.name(id)).join(", ")}"
-    )
+    names = leak.followers.map(id => topology.name(id))
+    Console.print("    for this prefix, it's on the chosen path of {names.join(", ")}")
   }
 }
 
