@@ -4,7 +4,7 @@ import ./exchange { Exchange }
 import ./hearings { Hearing, hear }
 import ./leaks { Leak, is_leak, leak_at, leak_in, print_leaks }
 import ./routes { NetworkId }
-import ./runs { Run }
+import ./runs { Run, is_due }
 import ./topology { SessionId, Topology }
 import ./trace
 import ./verdicts { after }
@@ -65,11 +65,50 @@ spec fn Survey.covers(self, exchange: Exchange, id: SessionId) -> Bool {
       and @leaks.has((session.from, session.to, source)))
 }
 
+// If the session has a leak that its receiver admits, then that leak is shown as read and admitted.
+spec fn Survey.warns_of(self, exchange: Exchange, id: SessionId) -> Bool {
+  leak = leak_at(exchange, id) else return true
+  session = leak.hearing.session
+  leak.hearing.fate is :rejected
+    or (@leaks.get((session.from, session.to, leak.source.id)) is some(shown)
+      and shown.is_read
+      and shown.hearing.fate is :admitted)
+}
+
+// It's just what crosses some session, with the same clauses, at some step of the cycle.
+spec fn is_heard(hearing: Hearing, start: Run, period: Int) -> Bool {
+  any step in 0..=period {
+    after(start, step) is some(run) and any id in 0..run.exchange.topology.sessions.size {
+      hear(run.exchange, id) == hearing
+    }
+  }
+}
+
+// Each entry is a leak from its own source to its own receiver, whose route is heard in the cycle.
+spec fn Survey.is_truthful(self, start: Run, period: Int) -> Bool {
+  every key, leak in @leaks {
+    key == (leak.hearing.session.from, leak.hearing.session.to, leak.source.id)
+      and leak_in(leak.hearing)?.source == leak.source
+      and is_heard(leak.hearing, start, period)
+  }
+}
+
 fn survey_cycle(start: Run, period: Int) -> Survey {
   // No leak is missed, at whichever step of the cycle it's announced.
   claim every step in 0..period {
     if after(start, step) is some(run) { result.has_leaks_of(run.exchange) }
   }
+
+  // No leak looks blocked if its receiver reads and admits any route of it.
+  claim every step in 0..period {
+    if after(start, step) is some(run) {
+      every id in 0..run.exchange.topology.sessions.size {
+        if is_due(run, id) { result.warns_of(run.exchange, id) }
+      }
+    }
+  }
+
+  claim result.is_truthful(start, period)
 
   topology = start.exchange.topology.value
   var run = start

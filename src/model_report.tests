@@ -182,26 +182,30 @@ fn choices_in_cycle(world: World, cycle: [Snapshot], network: Int) -> Text {
 }
 
 // First come the leaks that have been read when the cycle starts, and then each new one as it's
-// read. Last come any that are announced and never read.
+// read. Last come any that are announced and never read. Each has the first of its routes that's
+// admitted, or else the first.
 fn leaks_in_cycle(world: World, cycle: [Snapshot]) -> Text {
   var readings =
     world.roles.keys().sorted().map(link => (link, last_reading(world, cycle, 0, link)))
   for now in cycle { readings += world.batch(now).map(link => (link, now)) }
 
-  var leaks = Map<Text, Text>()
+  var leaks = Map<Text, List<Text>>()
   for (link, now) in readings {
     (heading, details) = leak_text(world, now, link.0, link.1) else continue
-    if not leaks.has(heading) { leaks[heading] = details }
+    leaks.get_or_insert(heading, []).push(details)
   }
 
+  were_read = leaks.keys()
   for now in cycle {
     for (from, to) in world.roles.keys().sorted() {
       (heading, details) = leak_text(world, now, from, to, is_read: false) else continue
-      if not leaks.has(heading) { leaks[heading] = details }
+      if not were_read.has(heading) { leaks.get_or_insert(heading, []).push(details) }
     }
   }
 
-  text = leaks.map((heading, details) => heading + details).join("")
+  text = leaks
+    .map((heading, routes) => heading + (routes.first_where(it => it.contains(" admit")) else routes[0]))
+    .join("")
   if text.is_empty() { "" } else { "\n{text}" }
 }
 

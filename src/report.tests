@@ -189,10 +189,51 @@ fn random_scenario(
   (worlds.filter(world => lines.any(line => line.contains("originate {world.prefix}"))), events)
 }
 
+// A ring of networks that each favor the next, and others that pass its routes among peers. Those
+// filter by the path, so they treat one leak's routes differently as the ring goes round.
+fn random_leaky_ring(edit rng: random.Rng, edit lines: List<Text>) -> World {
+  (ring, size) = (3, 7)
+  var turns = List.filled_by(size, network => network)
+  rng.shuffle(edit turns)
+  order: Text = pick(edit rng, ["queue", "rounds", "turns"])
+  lines.push(if order == "turns" { "order turns {names(turns, ", ")}" } else { "order {order}" })
+  lines.push("network N0 \{ originate ::/0 }")
+
+  var roles = Map<(Int, Int), Text>(), imports: List<List<Rule>> = [[]]
+  for network in 1..size {
+    (next, other) = (network % ring + 1, 1 + rng.below(size - 1))
+    var clauses: List<(Test, Effect, Text)> = [
+      (:through(other), :reject, "if path has N{other} then reject"),
+      (:opposite(:through(other)), :reject, "if not path has N{other} then reject"),
+      (:length_in([3]), :reject, "if length == 3 then reject"),
+      (:from(other), :prefer(200), "if from N{other} then prefer 200"),
+    ]
+    if network <= ring {
+      clauses = [(:exactly([next, 0]), :prefer(200), "if path is [N{next} N0] then prefer 200")]
+    }
+
+    (test, effect, source) = pick(edit rng, clauses)
+    lines.push("network N{network} \{ import \{ {source} } }")
+    imports.push([Rule { test, effects: [effect], line: lines.size, source }])
+    for peer in 0..network {
+      if network > ring and (peer == 0 or rng.below(2) == 0) { continue }
+      for link in [(network, peer), (peer, network)] { roles[link] = "peer" }
+      lines.push("link N{network} peer of N{peer}")
+    }
+  }
+
+  exports = List.filled(size, List<Rule>())
+  World { prefix: "::/0", size, order, turns, roles, imports, exports, origins: Set.of([0]) }
+}
+
 // Checks the whole report on one random scenario, and returns it.
 fn check_scenario(seed: Int, options: Options) -> Text {
   var rng = random.new(seed), lines = List<Text>()
   (worlds, events) = random_scenario(edit rng, edit lines)
+  check_report(lines, worlds, events, options)
+}
+
+fn check_report(lines: [Text], worlds: [World], events: [model.Event], options: Options) -> Text {
   parts = worlds.map(world => prefix_report(world, events, options))
   expected = parts.map(part => part.0).join("")
   exit_code = if expected.contains("oscillates") { 3 } else { Int(expected.contains("Leak")) }
@@ -253,6 +294,23 @@ test "changes on random networks match the model's" with scenarios {
   // The sample has plenty of each earlier choice, and of unchanged ones with and without leaks.
   for kind in ["it chose", "it had no", "it was an", "changes.\n\nThen", "changes.\n\n  Leak"] {
     expect reports.count(it => it.contains(kind)) >= 50
+  }
+}
+
+test "leaks whose routes change in a cycle match the model's" with scenarios {
+  set_time_limit(120s)
+  var reports = List<Text>()
+  scenarios.run(main.main, autostart: false, () => {
+    options = Options { is_brief: false, is_traced: false, only_changes: false }
+    for seed in 0..300 {
+      var rng = random.new(seed), lines = List<Text>()
+      world = random_leaky_ring(edit rng, edit lines)
+      reports.push(check_report(lines, [world], [], options))
+    }
+  })
+
+  for kind in [" admits ", " rejects ", " would admit ", " would reject "] {
+    expect reports.count(it => it.contains("oscillates") and it.contains(kind)) >= 5
   }
 }
 
