@@ -21,6 +21,8 @@ None.
     full report has after each event that settles.
 13. Each `before` line gives the choice that the network really had just before that event.
 14. `--changes` never alters the exit code or the results of expectations.
+15. A cycle shows a leak as rejected only if its receiver rejects every route of that leak that it
+    reads in the cycle. The route shown is one of that leak's, with the clauses that acted on it.
 
 ## Other rules
 - Each prefix is run alone, and gets a verdict of its own. Its "whole state" is every network's
@@ -47,11 +49,12 @@ None.
   nothing, such as cutting a link twice, is a mistake in the file.
 - A leak is reported even if its receiver rejects it, but not if the receiver is already on its path.
   A `to` link is never part of a leak.
-- A cycle shows each of a network's choices once, and a leak once for each leaker, source and
-  receiver. Each has the route and the clauses that it first has in the cycle. So the report can say
-  that a leak is rejected, though a later route of the same leak is admitted.
+- A cycle shows each of a network's choices once, with the clauses that it first has in the cycle.
+- A cycle lists a leak once for each leaker, source and receiver. Of the routes that the receiver
+  reads, it shows the first that's admitted, or else the first. That counts from the route that the
+  receiver had last read when the cycle starts.
 - A leak that's announced in a cycle, but always replaced before it's read, is listed after the
-  others, with what its receiver would have done.
+  others, with the first route that would be admitted, or else its first.
 - The reasons for a choice leave out paths that contain the network. `--trace` shows them.
 - With `--changes`, a verdict lists old leaks as well as new ones, and nothing marks which are new.
 - `--changes` doesn't list a network that leaves its choice after an event, and is back at it once

@@ -176,8 +176,9 @@ a run ends, how long it takes, or that it never crashes.
   above.
 - **Leaks.** Once things settle, every leak is found once, and nothing else is. A route whose receiver
   is already on its path doesn't count. In a cycle, if a network leaks from one neighbor to another at
-  any step, that's found. But only one such route is shown, so the leak may be shown as rejected
-  though another route gets through. Leaks that end before things settle or cycle aren't looked for.
+  any step, that's found. If the receiver reads and admits any route of that leak, it's marked as
+  admitted. The route given really is one of that leak's, with the clauses that acted on it. Leaks
+  that end before things settle or cycle aren't looked for.
 - **Events.** Applying one changes the link, in both directions, or the origin that it names, and no
   other. It delivers no message, and nobody loses an offer until the news is read.
 - **Packets.** At each network, a packet follows the settled choice for the longest prefix that
@@ -203,8 +204,8 @@ Where the proofs stop, so that these are only tested:
 - What each condition and action does, apart from matching a pattern. The proofs about policies take
   those as they're written.
 - Turning what was found into the report's text, and verdicts and expectations into the exit code.
-- In a cycle, gathering the choices and clauses, that nothing else is called a leak, which route a
-  leak is shown with, and that it's the first and shortest cycle.
+- In a cycle, gathering the choices and their clauses, that a leak's route is the first that
+  qualifies, what's said of a leak that's never read, and that it's the first and shortest cycle.
 - Whose chosen paths a leak is on, and the reason given for passing over an offer.
 - That packets and expectations are judged by the choices of every overlapping prefix, as they were
   at the right point. Also that a failure lists its senders once each and in order, and that
@@ -217,6 +218,7 @@ Checked as it runs: that no two links join the same networks, which the parser h
 The tests compare reports with a separate plain simulator's, on 1,500 random networks and on more
 with `--brief`, `--trace` and `--changes`. They compare every line below the one that states the
 order, cycles included, and try each network with `--max-steps`. Those networks have 3 to 6 members.
+Another 300 have 7, and leak an oscillating ring's routes to networks that filter them by path.
 A script runs one of 75,000, and checks its exit code and that every network gets a route.
 
 Expectations are compared with a plain model's too, on 1,000 more random networks with nested

@@ -1,6 +1,7 @@
 // These run the real main, on leaks whose route changes as a cycle goes round.
-import server/scenarios
+import server/scenarios { run_command }
 import ./commands { expect_report }
+import ./main
 
 test "a leak isn't shown as rejected if a later route of it is admitted" with scenarios {
   input = """
@@ -322,4 +323,47 @@ test "each leak has its first admitted route, or else its first" with scenarios 
         L now chooses [A B Home]
     """
   expect_report("-", input, 3, expected)
+}
+
+fn expect_lines(input: Str, lines: Str) {
+  scenarios.run(main.main, autostart: false, () => {
+    result = run_command("-", input: input)
+    expect result.exit_code == 3 and result.stdout.contains("{lines}\n")
+  })
+}
+
+test "a leak that's never read has the first route that would be admitted" with scenarios {
+  input = """
+    network Home \{ originate ::/0 }
+    network A \{ import \{ if from B then prefer 200 } }
+    network B \{ import \{ if from C then prefer 200; if length == 3 then reject } }
+    network C \{ import \{ if path is [A Home] or from L then prefer 200 } }
+    network L \{ import \{ if path has B then reject } }
+    network V \{ import \{ if not path has L then reject } }
+    link Home peer of A, B, C; link A peer of B, C; link B peer of C
+    link L peer of A, B, C; link V peer of B, C
+    """
+  expected = """
+      Leak: L passes a route from its peer C to its peer B
+        B would admit [L C A Home], but it's replaced before it's read
+          L export: no clause applies
+    """
+  expect_lines(input, expected)
+}
+
+test "a leak is shown as rejected if its only admissible route is never read" with scenarios {
+  input = """
+    network Home \{ originate ::/0 }
+    network A \{ import \{ if path is [B Home] then prefer 200 } }
+    network B \{ import \{ if path is [C Home] then prefer 200 } }
+    network C \{ import \{ if path is [A Home] then prefer 200 } }
+    network V \{ import \{ if not path has B then reject } }
+    network L \{ import \{ if length == 4 then reject } }
+    link Home peer of A, B, C; link A peer of B, C; link B peer of C; link L peer of A, C, V
+    """
+  expected = """
+      Leak: L passes a route from its peer A to its peer V
+        V rejects [L A Home]
+    """
+  expect_lines(input, expected)
 }

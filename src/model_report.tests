@@ -204,7 +204,10 @@ fn leaks_in_cycle(world: World, cycle: [Snapshot]) -> Text {
   }
 
   text = leaks
-    .map((heading, routes) => heading + (routes.first_where(it => it.contains(" admit")) else routes[0]))
+    .map(
+      (heading, routes) => heading
+        + (routes.first_where(it => it.contains(" admit")) else routes[0])
+    )
     .join("")
   if text.is_empty() { "" } else { "\n{text}" }
 }
