@@ -1,6 +1,9 @@
 import ./samples
 import ./verdicts
 
+// How many hops it has in memory.
+pub fn hops_kept(history: History) -> Int { history.stages.sum(stage => stage.routing.hops.size) }
+
 test "a routing lasts until another is recorded, and only a change is kept" {
   start = samples.start(samples.disagree)
   settled = verdicts.decide(start, none).run.exchange

@@ -1,10 +1,14 @@
 // Compares the program's reports with the model's, on random networks.
 import random
+import system
 import server/scenarios { run_command }
+import ./history { hops_kept }
 import ./main
 import ./model { Effect, Rule, Test, World }
 import ./model_report { Options, names, prefix_report }
 import ./model_traffic { Block, Wish, track, wish_text }
+import ./parser
+import ./samples
 
 fn pick<T: Copy + Owned>(edit rng: random.Rng, choices: [T]) -> T {
   choices[rng.below(choices.size)]
@@ -500,4 +504,18 @@ test "expectations on random networks match the model's" with scenarios {
 test "expectations match the model's on any network" (seed: Int) with scenarios {
   set_time_limit(120s)
   scenarios.run(main.main, autostart: false, () => { _ = check_traffic(seed) })
+}
+
+// Runs the file's only prefix, and returns how many hops are kept for its expectations.
+fn hops_kept_for(lines: [Text]) -> Int {
+  input = lines.join("\n")
+  settings = Settings { is_brief: true, is_traced: false, only_changes: true, max_steps: none }
+  (_, kept) = run_prefix(parser.parse(input), samples.start(input).exchange, settings)
+  hops_kept(kept else panic("there's an expectation"))
+}
+
+test "an expectation before the first event keeps nothing of the events"
+    with Stdout = system.FakeStdout.new() {
+  (lines, events) = samples.sweep(100)
+  expect hops_kept_for(lines + ["expect N0 not to reach 10.0.0.0/16 via N99"] + events) == 100
 }

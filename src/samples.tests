@@ -19,3 +19,19 @@ pub fn start(text: Str, index: Size = 0) -> Run {
   for origin in scenario.origins[prefix] { exchange.set_origin(origin, true) }
   Run(exchange, scenario.order, scenario.turns)
 }
+
+// Returns the lines that declare and link this many networks, and the events that cut and restore
+// each link in turn.
+pub fn sweep(size: Int) -> (List<Text>, List<Text>) {
+  var lines: List<Text> = ["network N0 \{ originate 10.0.0.0/24 }"], events = List<Text>()
+  for network in 1..size {
+    lines.push("network N{network}")
+    for other in Set.of([network / 8, network / 9]) {
+      ends = "N{network} to N{other}"
+      lines.push("link {ends}")
+      events += ["then cut {ends}", "then restore {ends}"]
+    }
+  }
+
+  (lines, events)
+}
