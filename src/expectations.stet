@@ -76,7 +76,7 @@ fn find_unsettled(histories: [Frozen<History>], point: Point) -> List<Net> {
   claim result
     == histories.filter(it => not routing_at(it.value, point).is_settled).map(it => it.prefix)
 
-  histories.filter(history => not history.at(point).is_settled).map(history => history.prefix)
+  histories.filter(history => not history.is_settled_at(point)).map(history => history.prefix)
 }
 
 // Returns each sender's lowest offense, if it has one. If the expectation has held at the point

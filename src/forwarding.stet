@@ -51,6 +51,39 @@ pub spec fn is_routing_of(routing: Routing, exchange: Exchange) -> Bool {
     }
 }
 
+// One network's new hop.
+pub data Reroute { network: NetworkId, hop: Hop }
+
+// The hops once these have been put in, in order.
+pub spec fn with_reroutes(hops: [Hop], reroutes: [Reroute]) -> [Hop] {
+  claim result.size == hops.size
+
+  last = reroutes.last() else return hops
+  earlier = with_reroutes(hops, reroutes[..reroutes.size - 1])
+  if last.network < hops.size { earlier.with_item_at(last.network, last.hop) } else { earlier }
+}
+
+// Whether putting the reroutes into `base` gives `goal`.
+pub spec fn leads_to(base: Routing, reroutes: [Reroute], goal: Routing) -> Bool {
+  goal.prefix == base.prefix
+    and goal.is_settled == base.is_settled
+    and goal.hops == with_reroutes(base.hops, reroutes)
+}
+
+pub fn Routing.rerouted(self, reroutes: [Reroute], goal: ProofOnly<Routing>) -> Routing {
+  proved require leads_to(self, reroutes, goal)
+  claim result == goal
+
+  var hops = copy @hops
+  for at, reroute in reroutes {
+    invariant hops == with_reroutes(@hops, reroutes[..at])
+
+    hops[reroute.network] = reroute.hop
+  }
+
+  Routing { prefix: @prefix, is_settled: @is_settled, hops, distances: proof_only(goal.distances) }
+}
+
 fn hop_for(choice: Choice) -> Hop {
   match choice {
     :no_route => :no_route

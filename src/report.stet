@@ -1,4 +1,5 @@
 // Runs each prefix of a scenario, and prints what came of it.
+import addr
 import system { Stdout }
 import ./cycle_report
 import ./decision { Choice }
@@ -8,7 +9,7 @@ import ./expectations
 import ./history { History }
 import ./leaks { is_leak, print_leaks, settled_leaks }
 import ./runs { Run }
-import ./scenario { Change, Scenario }
+import ./scenario { Change, Point, Scenario }
 import ./settled_report
 import ./trace
 import ./verdicts { Verdict, after }
@@ -56,29 +57,47 @@ pub fn run(scenario: Scenario, settings: Settings) -> Finding uses Console, Stdo
 }
 
 // Runs the prefix once from the start, and again after each event, for as long as it settles. Its
-// history is only kept if an expectation needs it.
+// history is only recorded at the points where an expectation needs it.
 fn run_prefix(
   scenario: Scenario,
   take exchange: Exchange,
   settings: Settings,
 ) -> (Finding, History?) {
   var worst = run_stage(scenario, edit exchange, none, settings)
-  is_needed = scenario.expectations.any(it => it.prefix.overlaps(exchange.prefix))
-  var history: History? = if is_needed { History(exchange) } else { none }
+  points = points_checked(scenario, exchange.prefix)
+  var history: History? = if points.is_empty() { none } else { History(exchange) }
+  var due: Point? = none  // the first point that's checked since the latest event was run
   for index, event in scenario.events {
-    if not event.concerns(exchange.prefix) { continue }
-
-    if worst is :undecided | :oscillation {
-      Console.print("\nNot reached, since it hasn't settled: {event.source} (line {event.line})")
-      continue
+    if event.concerns(exchange.prefix) {
+      if worst is :undecided | :oscillation {
+        Console.print("\nNot reached, since it hasn't settled: {event.source} (line {event.line})")
+      } else {
+        Console.print("\nThen {event.source} (line {event.line})")
+        worst = worse(worst, run_event(scenario, event.change, edit exchange, settings))
+        due = points.get(points.partition_point(point => point <= index))
+      }
     }
 
-    Console.print("\nThen {event.source} (line {event.line})")
-    worst = worse(worst, run_event(scenario, event.change, edit exchange, settings))
-    if edit history is some(kept) { kept.record(index + 1, exchange) }
+    if due == index + 1 and edit history is some(kept) { kept.record(index + 1, exchange) }
   }
 
   (worst, history)
+}
+
+// Returns the points at which an expectation needs this prefix's routing, in order.
+fn points_checked(scenario: Scenario, prefix: addr.Net) -> List<Point> {
+  var points = List<Point>()
+  for expectation in scenario.expectations {
+    if not expectation.prefix.overlaps(prefix) { continue }
+
+    match expectation.timing {
+      :once(point) => points.push(point)
+      :always => return List.filled_by(scenario.events.size + 1, point => Point(point))
+    }
+  }
+
+  points.sort()
+  points
 }
 
 // An unknown adds no finding, since the prefix that hasn't settled has a worse one.
