@@ -390,3 +390,24 @@ test "a leak that starts partway through a cycle is shown with its first route" 
     expect result.stdout.contains("    B -> A: announce [B C D Home]\n")
   })
 }
+
+test "a withdrawal in a full mesh has every step counted" with scenarios {
+  var input = "network N0 \{ originate 192.0.2.0/24 }; then withdraw 192.0.2.0/24 at N0"
+  var first = "", last = "\n  N0 has no route"
+  for network in 1..20 {
+    input += "\nnetwork N{network}"
+    for other in 0..network { input += "; link N{network} to N{other}" }
+    first += "\n  N{network} chooses [N0]"
+    last += "\n  N{network} has no route"
+  }
+
+  expected = """
+    192.0.2.0/24 settles after 380 steps.
+      N0 originates it{first}
+
+    Then withdraw 192.0.2.0/24 at N0 (line 1)
+
+    192.0.2.0/24 settles after 5,320 steps.{last}
+    """
+  expect_report("- --brief", input, 0, expected)
+}
