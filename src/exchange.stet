@@ -9,10 +9,11 @@ import ./topology { SessionId, Topology, is_ascending }
 pub data State {
   waiting_count: Size,
 
-  // For each session. Only the latest message waits, since it replaces any earlier one.
+  // For each session. Only the latest message waits, since it replaces any earlier one. That
+  // follows from the sender's choice, so it isn't worked out until it's read.
   is_waiting: List<Bool>,
   is_cut: List<Bool>,
-  told: List<Route?>,    // the sender's latest message, where none is a withdrawal
+  heard: List<Route?>,   // the sender's latest message if it has been read, and otherwise none
   offers: List<Offer?>,  // what the receiver admitted of the last message that it read
 
   // For each network
@@ -34,11 +35,13 @@ pub type Exchange {
 // receiver, and an offer is only out of date while a message is waiting to replace it.
 pub spec fn is_sound(state: State, topology: Topology, prefix: addr.Net) -> Bool {
   state.is_origin.size == state.choices.size == topology.networks.size
-    and state.is_waiting.size == state.told.size == state.offers.size == topology.sessions.size
+    and state.is_waiting.size == state.heard.size == state.offers.size == topology.sessions.size
     and state.is_cut.size == topology.sessions.size
     and state.waiting_count == state.is_waiting.count(is_waiting => is_waiting)
     and (every id, session in topology.sessions {
-      if state.told[id] is some(route) { route.path.first() == session.from }
+      if state.heard[id] is some(route) {
+        not state.is_waiting[id] and route.path.first() == session.from
+      }
     })
     and (every id, session in topology.sessions {
       if state.offers[id] is some(offer) {
@@ -49,7 +52,8 @@ pub spec fn is_sound(state: State, topology: Topology, prefix: addr.Net) -> Bool
     })
     and every id, session in topology.sessions {
       state.is_waiting[id]
-        or state.offers[id] == admit(topology.networks[session.to], prefix, session, state.told[id])
+        or state.offers[id]
+          == admit(topology.networks[session.to], prefix, session, state.heard[id])
     }
 }
 
@@ -62,10 +66,9 @@ pub spec fn has_chosen(state: State, topology: Topology, network: NetworkId) -> 
   )
 }
 
+// The receiver has read the sender's latest message, or it's waiting.
 pub spec fn has_told(state: State, topology: Topology, prefix: addr.Net, id: SessionId) -> Bool {
-  session = topology.sessions[id]
-  message = announce(topology.networks[session.from], prefix, session, state.choices[session.from])
-  state.told[id] == if state.is_cut[id] { none } else { message }
+  state.is_waiting[id] or state.heard[id] == state.told(topology, prefix, id)
 }
 
 pub spec fn has_told_all(state: State, topology: Topology, prefix: addr.Net) -> Bool {
@@ -81,23 +84,25 @@ pub spec fn lists_exactly(ids: [SessionId], flags: [Bool]) -> Bool {
 pub spec fn has_delivered(was: Exchange, batch: [SessionId], now: State) -> Bool {
   now.is_origin == was.state.is_origin
     and now.is_cut == was.state.is_cut
-    and now.offers.size == now.is_waiting.size == now.told.size == was.topology.sessions.size
+    and now.offers.size == now.is_waiting.size == was.topology.sessions.size
+    and now.choices.size == was.topology.networks.size
     and (every id, session in was.topology.sessions {
-      offer = admit(was.topology.networks[session.to], was.prefix, session, was.state.told[id])
+      offer = admit(was.topology.networks[session.to], was.prefix, session, was.told(id))
       now.offers[id] == if batch.has(id) { offer } else { was.state.offers[id] }
     })
     and every id in 0..was.topology.sessions.size {
       is_unread = was.state.is_waiting[id] and not batch.has(id)
-      now.is_waiting[id] == (is_unread or now.told[id] != was.state.told[id])
+      now.is_waiting[id]
+        == (is_unread or now.told(was.topology.value, was.prefix, id) != was.told(id))
     }
 }
 
 // Nothing has been read. A message waits if it's new or was waiting already.
-pub spec fn has_read_nothing(was: State, now: State) -> Bool {
-  now.offers == was.offers
-    and now.is_waiting.size == now.told.size == was.is_waiting.size == was.told.size
-    and every id, is_waiting in now.is_waiting {
-      is_waiting == (was.is_waiting[id] or now.told[id] != was.told[id])
+pub spec fn has_read_nothing(was: Exchange, now: Exchange) -> Bool {
+  now.state.offers == was.state.offers
+    and now.topology == was.topology
+    and every id, is_waiting in now.state.is_waiting {
+      is_waiting == (was.state.is_waiting[id] or now.told(id) != was.told(id))
     }
 }
 
@@ -118,7 +123,7 @@ pub fn Exchange.new(take topology: Frozen<Topology>, prefix: addr.Net) -> Exchan
     choices: List.filled(topology.networks.size, Choice.no_route),
     is_cut: List.filled(topology.sessions.size, false),
     is_waiting: List.filled(topology.sessions.size, false),
-    told: List<Route?>.filled(topology.sessions.size, none),
+    heard: List<Route?>.filled(topology.sessions.size, none),
     offers: List<Offer?>.filled(topology.sessions.size, none),
   }
 
@@ -129,6 +134,26 @@ pub fn Exchange.is_settled(self) -> Bool {
   claim result == not @state.is_waiting.has(true)
 
   @state.waiting_count == 0
+}
+
+// Returns the sender's latest message, whether or not it has been read. None is a withdrawal.
+pub fn Exchange.told(self, id: SessionId) -> Route? {
+  spec session = @topology.sessions[id]
+  claim result
+    == if @state.is_cut[id] {
+      none
+    } else {
+      announce(@topology.networks[session.from], @prefix, session, @state.choices[session.from])
+    }
+
+  @state.told(@topology.value, @prefix, id)
+}
+
+fn State.told(self, topology: Topology, prefix: addr.Net, id: SessionId) -> Route? {
+  if @is_cut[id] { return none }
+
+  session = topology.sessions[id]
+  announce(topology.networks[session.from], prefix, session, @choices[session.from])
 }
 
 // Returns the sessions that have a message waiting.
@@ -146,7 +171,7 @@ pub fn Exchange.waiting(self) -> List<SessionId> {
 pub fn Exchange.set_origin(edit self, network: NetworkId, is_origin: Bool) {
   claim @state.is_origin == (old @state.is_origin).with_item_at(network, is_origin)
   claim @state.is_cut == old @state.is_cut
-  claim has_read_nothing(old @state, @state)
+  claim has_read_nothing(old self, self)
 
   var sent = List<SessionId>()
   @state.is_origin[network] = is_origin
@@ -157,7 +182,7 @@ pub fn Exchange.set_origin(edit self, network: NetworkId, is_origin: Bool) {
 pub fn Exchange.set_cut(edit self, id: SessionId, is_cut: Bool) {
   claim @state.is_cut == (old @state.is_cut).with_item_at(id, is_cut)
   claim @state.is_origin == old @state.is_origin
-  claim has_read_nothing(old @state, @state)
+  claim has_read_nothing(old self, self)
 
   @state.is_cut[id] = is_cut
   _ = @state.speak(@topology.value, @prefix, id)
@@ -192,16 +217,16 @@ pub fn Exchange.deliver(edit self, batch: [SessionId]) -> List<SessionId> {
   receivers.dedup()
   prove is_ascending(receivers)
   prove every network in receivers { is_reader(@topology.value, batch, network) }
-  spec heard = @state
-  prove has_delivered(old self, batch, heard)
+  spec read = @state
+  prove has_delivered(old self, batch, read)
   for at, network in receivers {
     invariant every other in 0..@topology.networks.size {
       has_chosen(@state, @topology.value, other) or receivers[at..].has(other)
     }
 
     // Each network speaks only once, so no message is changed and then changed back.
-    invariant every id, session in @topology.sessions {
-      @state.told[id] == heard.told[id] or (at > 0 and session.from <= receivers[at - 1])
+    invariant every other, choice in @state.choices {
+      choice == read.choices[other] or (at > 0 and other <= receivers[at - 1])
     }
 
     @state.reconsider(@topology.value, @prefix, network, edit sent)
@@ -216,7 +241,8 @@ fn State.receive(edit self, topology: Topology, prefix: addr.Net, id: SessionId)
   proved require is_sound(self, topology, prefix)
   claim is_sound(self, topology, prefix)
   claim @is_origin == old @is_origin and @is_cut == old @is_cut
-  claim @choices == old @choices and @told == old @told
+  claim @choices == old @choices
+  claim @heard == (old @heard).with_item_at(id, (old self).told(topology, prefix, id))
   claim @is_waiting == (old @is_waiting).with_item_at(id, false)
   claim @offers == (old @offers).with_item_at(id, @offers[id])
   claim every network in 0..topology.networks.size {
@@ -230,7 +256,8 @@ fn State.receive(edit self, topology: Topology, prefix: addr.Net, id: SessionId)
   @waiting_count -= 1
 
   session = topology.sessions[id]
-  offer = admit(topology.networks[session.to], prefix, session, @told[id])
+  @heard[id] = @told(topology, prefix, id)
+  offer = admit(topology.networks[session.to], prefix, session, @heard[id])
   if offer == @offers[id] { return false }
   @offers[id] = offer
   true
@@ -254,9 +281,9 @@ fn State.reconsider(
   claim @is_origin == old @is_origin and @is_cut == old @is_cut
   claim @offers == old @offers
   claim @choices == (old @choices).with_item_at(network, @choices[network])
-  claim every id, session in topology.sessions {
-    (@told[id] == (old @told)[id] or session.from == network)
-      and @is_waiting[id] == ((old @is_waiting)[id] or @told[id] != (old @told)[id])
+  claim every id in 0..topology.sessions.size {
+    is_new = @told(topology, prefix, id) != (old self).told(topology, prefix, id)
+    @is_waiting[id] == ((old @is_waiting)[id] or is_new)
   }
 
   // `sent` gains the sessions that have joined the waiting ones, and stays in order.
@@ -280,8 +307,12 @@ fn State.reconsider(
     }
 
     invariant every other in 0..topology.sessions.size {
-      (@told[other] == was.told[other] or topology.outgoing[network][..at].has(other))
-        and @is_waiting[other] == (was.is_waiting[other] or @told[other] != was.told[other])
+      if topology.outgoing[network][..at].has(other) {
+        @is_waiting[other]
+          == (was.is_waiting[other] or was.told(topology, prefix, other) != was.heard[other])
+      } else {
+        @is_waiting[other] == was.is_waiting[other] and @heard[other] == was.heard[other]
+      }
     }
 
     invariant every other in sent {
@@ -303,25 +334,30 @@ fn State.speak(edit self, topology: Topology, prefix: addr.Net, id: SessionId) -
   claim is_sound(self, topology, prefix) and has_told(self, topology, prefix, id)
   claim @is_origin == old @is_origin and @is_cut == old @is_cut
   claim @choices == old @choices and @offers == old @offers
-  claim @told == (old @told).with_item_at(id, @told[id])
-  claim result == (@told[id] != (old @told)[id] and not (old @is_waiting)[id])
+  claim result == (not (old @is_waiting)[id] and @told(topology, prefix, id) != (old @heard)[id])
   claim @is_waiting == (old @is_waiting).with_item_at(id, result or (old @is_waiting)[id])
+  claim @heard == (old @heard).with_item_at(id, if result { none } else { (old @heard)[id] })
 
-  session = topology.sessions[id]
-  sender = topology.networks[session.from]
-  message: Route? = if @is_cut[id] {
-    none
-  } else {
-    announce(sender, prefix, session, @choices[session.from])
-  }
+  if @is_waiting[id] or not @has_news(topology, prefix, id) { return false }
 
-  if message == @told[id] { return false }
-
-  @told[id] = message
-  if @is_waiting[id] { return false }
+  @heard[id] = none
   @is_waiting[id] = true
   @waiting_count += 1
   true
+}
+
+fn State.has_news(self, topology: Topology, prefix: addr.Net, id: SessionId) -> Bool {
+  proved require is_sound(self, topology, prefix)
+  claim result == (@told(topology, prefix, id) != @heard[id])
+
+  // No program can change a path, so there's no need to run one if the sender has left this one.
+  if @heard[id] is some(route)
+      and @choices[topology.sessions[id].from] is :learned(offer)
+      and route.path[1..] != offer.route.path {
+    return true
+  }
+
+  @told(topology, prefix, id) != @heard[id]
 }
 
 // No network's choice has a path that contains that network, at any step.

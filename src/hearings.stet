@@ -31,7 +31,7 @@ pub fn Hearing.led_to(self, choice: Choice) -> Bool {
 pub fn hear(exchange: Exchange, id: SessionId) -> Hearing? {
   spec link = exchange.topology.sessions[id]
   spec chosen = exchange.state.choices[link.from]
-  spec told = exchange.state.told[id]
+  spec told = exchange.told(id)
   claim (result is none) == (exchange.state.is_cut[id] or chosen is :no_route)
   claim if result is some(it) {
     it.session == link

@@ -149,7 +149,7 @@ fn apply(change: Change, edit exchange: Exchange) {
   }
 
   // Its news waits for the stated order, and nobody forgets what they've heard.
-  claim has_read_nothing(was, exchange.state)
+  claim has_read_nothing(old exchange, exchange)
 
   match change {
     :origin(network, _, is_origin) => exchange.set_origin(network, is_origin)
