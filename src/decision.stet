@@ -105,6 +105,35 @@ pub fn choose(is_origin: Bool, incoming: [SessionId], offers: [Offer?]) -> Choic
   best
 }
 
+// Returns the best offer if it has the same preference and length as an `earlier` choice, which no
+// offer beats. That's only found from the same neighbor or a later one, and usually very soon.
+pub fn choose_in_tie(
+  earlier: Offer,
+  incoming: [SessionId],
+  sessions: [Session],
+  offers: [Offer?],
+) -> Offer? {
+  proved require offers.size == sessions.size and every id in incoming {
+    id < offers.size
+      and if offers[id] is some(offer) {
+        offer.from.id == sessions[id].from and not is_better(offer, earlier)
+      }
+  }
+
+  proved require every later in 0..incoming.size {
+    every at in 0..later { sessions[incoming[at]].from < sessions[incoming[later]].from }
+  }
+
+  claim if result is some(offer) { is_best(:learned(offer), false, incoming, offers) }
+
+  for id in incoming[incoming.partition_point(id => sessions[id].from < earlier.from.id)..] {
+    offer = offers[id] else continue
+    if earlier.advantage_over(offer) is none | :declared_first { return offer }
+  }
+
+  none
+}
+
 // Returns none if there's no route to export. The program sees the path as the receiver will, with
 // the sender at its front.
 pub fn export_ruling(

@@ -1,7 +1,7 @@
 // The conversation about one prefix: what each network has heard, chosen and said. Its rules hold
 // whatever order the messages are delivered in.
 import addr
-import ./decision { Choice, Offer, admit, announce, choose, is_best }
+import ./decision { Choice, Offer, admit, announce, choose, choose_in_tie, is_best, is_better }
 import ./routes { NetworkId, Route }
 import ./topology { SessionId, Topology, is_ascending }
 
@@ -175,7 +175,7 @@ pub fn Exchange.set_origin(edit self, network: NetworkId, is_origin: Bool) {
 
   var sent = List<SessionId>()
   @state.is_origin[network] = is_origin
-  @state.reconsider(@topology.value, @prefix, network, edit sent)
+  @state.reconsider(@topology.value, @prefix, network, true, edit sent)
 }
 
 // A cut reaches the receiver as a withdrawal, which waits its turn like any other message.
@@ -204,13 +204,21 @@ pub fn Exchange.deliver(edit self, batch: [SessionId]) -> List<SessionId> {
     result.has(id) == (is_waiting and (batch.has(id) or not (old @state.is_waiting)[id]))
   }
 
-  var receivers = List<NetworkId>(), sent = List<SessionId>()
+  var receivers = List<NetworkId>(), sent = List<SessionId>(), has_improved = false
   for id in batch {
     invariant every network in 0..@topology.networks.size {
       has_chosen(@state, @topology.value, network) or receivers.has(network)
     }
 
-    if @state.receive(@topology.value, @prefix, id) { receivers.push(@topology.sessions[id].to) }
+    if not @state.receive(@topology.value, @prefix, id) { continue }
+
+    receiver = @topology.sessions[id].to
+    receivers.push(receiver)
+    if @state.offers[id] is some(offer)
+        and @state.choices[receiver] is :learned(chosen)
+        and offer.advantage_over(chosen) is not none {
+      has_improved = true
+    }
   }
 
   receivers.sort()
@@ -229,7 +237,7 @@ pub fn Exchange.deliver(edit self, batch: [SessionId]) -> List<SessionId> {
       choice == read.choices[other] or (at > 0 and other <= receivers[at - 1])
     }
 
-    @state.reconsider(@topology.value, @prefix, network, edit sent)
+    @state.reconsider(@topology.value, @prefix, network, has_improved, edit sent)
   }
 
   sent
@@ -268,6 +276,7 @@ fn State.reconsider(
   topology: Topology,
   prefix: addr.Net,
   network: NetworkId,
+  has_improved: Bool,
   edit sent: List<SessionId>,
 ) {
   proved require is_sound(self, topology, prefix) and has_told_all(self, topology, prefix)
@@ -296,10 +305,12 @@ fn State.reconsider(
     sent.has(id) == ((old sent).has(id) or (@is_waiting[id] and not (old @is_waiting)[id]))
   }
 
-  choice = choose(@is_origin[network], topology.incoming[network], @offers)
+  choice = @best_choice(topology, network, has_improved)
   if choice == @choices[network] { return }
 
   @choices[network] = choice
+  if @are_all_waiting(topology.outgoing[network]) { return }
+
   spec was = self
   for at, id in topology.outgoing[network] {
     invariant every other in 0..topology.sessions.size {
@@ -325,6 +336,30 @@ fn State.reconsider(
 
     if @speak(topology, prefix, id) { sent.push(id) }
   }
+}
+
+// Unless some offer `has_improved` on the network's choice, it may not have to look at them all.
+fn State.best_choice(self, topology: Topology, network: NetworkId, has_improved: Bool) -> Choice {
+  claim is_best(result, @is_origin[network], topology.incoming[network], @offers)
+
+  incoming = topology.incoming[network]
+  if not has_improved
+      and @choices[network] is :learned(earlier)
+      and choose_in_tie(earlier, incoming, topology.sessions, @offers) is some(offer) {
+    return :learned(offer)
+  }
+
+  choose(@is_origin[network], incoming, @offers)
+}
+
+// A network's outgoing sessions are numbered side by side, so this is much quicker than a loop.
+fn State.are_all_waiting(self, outgoing: [SessionId]) -> Bool {
+  proved require is_ascending(outgoing)
+  claim if result {
+    every id in outgoing { @is_waiting[id] }
+  }
+
+  outgoing.is_empty() or not @is_waiting[outgoing[0]..=outgoing[outgoing.size - 1]].has(false)
 }
 
 // Sends a message if the receiver has something new to hear. Returns whether the session has joined
