@@ -66,6 +66,16 @@ pub spec fn has_chosen(state: State, topology: Topology, network: NetworkId) -> 
   )
 }
 
+// If the network has a learned choice, it may have been withdrawn, but nothing beats it.
+spec fn is_unbeaten(state: State, topology: Topology, network: NetworkId) -> Bool {
+  some(:learned(chosen)) = state.choices.get(network) else return true
+  state.is_origin.get(network) == false
+    and network < topology.incoming.size
+    and every id in topology.incoming[network] {
+      if state.offers.get(id) is some(some(offer)) { not is_better(offer, chosen) }
+    }
+}
+
 // The receiver has read the sender's latest message, or it's waiting.
 pub spec fn has_told(state: State, topology: Topology, prefix: addr.Net, id: SessionId) -> Bool {
   state.is_waiting[id] or state.heard[id] == state.told(topology, prefix, id)
@@ -210,6 +220,13 @@ pub fn Exchange.deliver(edit self, batch: [SessionId]) -> List<SessionId> {
       has_chosen(@state, @topology.value, network) or receivers.has(network)
     }
 
+    invariant has_improved or every network in 0..@topology.networks.size {
+      is_unbeaten(@state, @topology.value, network)
+    }
+
+    invariant @state.choices == old @state.choices and @state.is_cut == old @state.is_cut
+    invariant has_told_all(@state, @topology.value, @prefix)
+
     if not @state.receive(@topology.value, @prefix, id) { continue }
 
     receiver = @topology.sessions[id].to
@@ -232,6 +249,9 @@ pub fn Exchange.deliver(edit self, batch: [SessionId]) -> List<SessionId> {
       has_chosen(@state, @topology.value, other) or receivers[at..].has(other)
     }
 
+    invariant has_improved
+      or every other in 0..@topology.networks.size { is_unbeaten(@state, @topology.value, other) }
+
     // Each network speaks only once, so no message is changed and then changed back.
     invariant every other, choice in @state.choices {
       choice == read.choices[other] or (at > 0 and other <= receivers[at - 1])
@@ -253,6 +273,7 @@ fn State.receive(edit self, topology: Topology, prefix: addr.Net, id: SessionId)
   claim @heard == (old @heard).with_item_at(id, (old self).told(topology, prefix, id))
   claim @is_waiting == (old @is_waiting).with_item_at(id, false)
   claim @offers == (old @offers).with_item_at(id, @offers[id])
+  claim result or @offers == old @offers
   claim every network in 0..topology.networks.size {
     if has_chosen(old self, topology, network)
         and not (result and network == topology.sessions[id].to) {
@@ -280,6 +301,7 @@ fn State.reconsider(
   edit sent: List<SessionId>,
 ) {
   proved require is_sound(self, topology, prefix) and has_told_all(self, topology, prefix)
+  proved require has_improved or is_unbeaten(self, topology, network)
   proved require is_ascending(sent)
   proved require every id in sent {
     id < topology.sessions.size and topology.sessions[id].from < network
@@ -305,7 +327,7 @@ fn State.reconsider(
     sent.has(id) == ((old sent).has(id) or (@is_waiting[id] and not (old @is_waiting)[id]))
   }
 
-  choice = @best_choice(topology, network, has_improved)
+  choice = @best_choice(topology, prefix, network, has_improved)
   if choice == @choices[network] { return }
 
   @choices[network] = choice
@@ -339,7 +361,15 @@ fn State.reconsider(
 }
 
 // Unless some offer `has_improved` on the network's choice, it may not have to look at them all.
-fn State.best_choice(self, topology: Topology, network: NetworkId, has_improved: Bool) -> Choice {
+fn State.best_choice(
+  self,
+  topology: Topology,
+  prefix: addr.Net,
+  network: NetworkId,
+  has_improved: Bool,
+) -> Choice {
+  proved require is_sound(self, topology, prefix)
+    and (has_improved or is_unbeaten(self, topology, network))
   claim is_best(result, @is_origin[network], topology.incoming[network], @offers)
 
   incoming = topology.incoming[network]
