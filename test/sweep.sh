@@ -16,3 +16,27 @@ awk 'BEGIN {
   }
 }' > sweep
 "$PROGRAM" sweep --brief --changes | md5sum | grep -q ^3b0a98cf94
+
+# 20,000 small events of every kind among 20,000 networks, which have policies, a leak and an
+# expectation. Copying the network or running its policies for each event would take minutes.
+awk 'BEGIN {
+  print "policy out { if from self or from customer or to customer then accept; reject }"
+  print "network N0 { originate ::/0 }; network Mill; link Mill customer of N1, N2"
+  for (i = 1; i < 20000; i++) {
+    ends = "N" i " to N" int(i / 8)
+    print "network N" i " { export { use out } }; link N" i " customer of N" int(i / 8)
+    if (i < 15000) continue
+    print "network Twig" i "; link Twig" i " customer of N" i
+    print "then cut " ends "\nthen originate ::/0 at Twig" i
+    print "then withdraw ::/0 at Twig" i "\nthen restore " ends
+  }
+  print "expect * to reach ::/0 at N0"
+}' > twigs
+for options in "--brief" "--trace" "--max-steps 100000" "--order rounds" "--order turns"; do
+  code=0
+  "$PROGRAM" twigs --changes $options > out || code=$?
+  [ "$code" = 1 ] || { echo "$options: expected exit code 1, but got $code"; exit 1; }
+  [ "$(grep -c "^  Leak: Mill" out)" = 20001 ]
+  [ "$(grep -c "^    before, " out)" = 40000 ]
+  grep -q "holds: expect" out
+done
