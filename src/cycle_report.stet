@@ -31,7 +31,7 @@ pub fn print_cycle(start: Run, period: Int, is_brief: Bool) {
     print_stops(topology, topology.name(network), stops, is_brief)
   }
 
-  print_leaks(topology, survey.leaks.values(), is_brief)
+  print_leaks(start.exchange, survey.leaks.values(), is_brief)
 }
 
 // `start` is the first state that repeats, which came after `done` steps.
@@ -248,7 +248,7 @@ fn Survey.add_unread_leaks(edit self, start: Run, period: Int) {
   topology = start.exchange.topology.value
   var run = start
   proof heard_at(start, period, 0, run)
-  @note_unread(run.exchange, List.filled_by(topology.sessions.size, id => id))
+  @note_unread(run.exchange, topology.session_ids())
   for done in 0..period {
     invariant after(start, done) == run and run.exchange.topology == start.exchange.topology
     invariant @has_leaks_of(run.exchange)

@@ -14,6 +14,7 @@ pub type Fate =
 
 // `route` is as the last program to see it left it.
 pub data Hearing {
+  id: SessionId,
   session: Session,
   source: Neighbor?,  // who the sender learned it from, or none for its own route
   route: Route,
@@ -34,7 +35,8 @@ pub fn hear(exchange: Exchange, id: SessionId) -> Hearing? {
   spec told = exchange.told(id)
   claim (result is none) == (exchange.state.is_cut[id] or chosen is :no_route)
   claim if result is some(it) {
-    it.session == link
+    it.id == id
+      and it.session == link
       and if chosen is :learned(offer) { it.source == offer.from } else { it.source is none }
   }
 
@@ -73,6 +75,7 @@ pub fn hear(exchange: Exchange, id: SessionId) -> Hearing? {
   message = Route { ..exported.route, preference: default_preference }
   source: Neighbor? = if choice is :learned(offer) { offer.from } else { none }
   unread = Hearing {
+    id,
     session,
     source,
     route: message,

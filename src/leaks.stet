@@ -3,13 +3,12 @@
 import ./exchange { Exchange }
 import ./hearings { Hearing, hear }
 import ./routes { Neighbor, NetworkId, Role }
-import ./topology { SessionId, Topology }
+import ./topology { SessionId, Topology, is_ascending }
 import ./wording { print_clauses, route_text }
 
 pub data Leak {
   hearing: Hearing,
   source: Neighbor,
-  followers: List<NetworkId> = [],  // the networks whose settled paths take the leak
   is_read: Bool = true,  // false if, in a cycle, a newer message always replaces it first
 }
 
@@ -51,55 +50,78 @@ pub fn leak_at(exchange: Exchange, id: SessionId) -> Leak? {
 
   claim if result is some(leak) { exchange.told(id)?.path.get(1) == leak.source.id }
 
+  // Most sessions can be ruled out without running a program.
+  session = exchange.topology.sessions[id]
+  :learned(offer) = exchange.state.choices[session.from] else return none
+  if not (is_unpaid(offer.from.role) and is_unpaid(session.receiver().role)) { return none }
+
   leak_in(try hear(exchange, id))
 }
 
-pub fn settled_leaks(exchange: Exchange) -> List<Leak> {
-  proved require exchange.is_settled()
+// Every leak is listed once, in the order of the sessions, and nothing else is.
+pub spec fn are_the_leaks(leaks: [Leak], exchange: Exchange) -> Bool {
+  is_ascending(leaks.map(leak => leak.hearing.id))
+    and (every leak in leaks { is_found_at(leak, exchange, leak.hearing.id) })
+    and every id in 0..exchange.topology.sessions.size {
+      if is_leak(exchange, id) {
+        any leak in leaks { leak.hearing.id == id }
+      }
+    }
+}
 
-  // Every leak is listed once, and nothing else is.
-  spec leaking = range_list(0, exchange.topology.sessions.size).filter(id => is_leak(exchange, id))
-  claim result.size == leaking.size
-  claim every at, leak in result {
-    hear(exchange, leaking[at]) == leak.hearing and leak.hearing.source == leak.source
+pub spec fn is_found_at(leak: Leak, exchange: Exchange, id: SessionId) -> Bool {
+  id < exchange.topology.sessions.size
+    and is_leak(exchange, id)
+    and hear(exchange, id) == leak.hearing
+    and leak.hearing.source == leak.source
+}
+
+// Only looks at the `suspects`, which can be in any order.
+pub fn settled_leaks(exchange: Exchange, take suspects: List<SessionId>) -> List<Leak> {
+  proved require exchange.is_settled()
+  proved require every id in 0..exchange.topology.sessions.size {
+    if is_leak(exchange, id) { suspects.has(id) }
   }
 
-  var leaks = List<Leak>()
-  for id in 0..exchange.topology.sessions.size {
-    spec found = range_list(0, id).filter(other => is_leak(exchange, other))
+  claim are_the_leaks(result, exchange)
 
-    // `leaks` has one for each leaking session so far.
-    invariant leaks.size == found.size
-    invariant every at, leak in leaks {
-      hear(exchange, found[at]) == leak.hearing and leak.hearing.source == leak.source
+  suspects.sort()
+  suspects.dedup()
+  prove is_ascending(suspects)
+  var leaks = List<Leak>()
+  for at, id in suspects {
+    invariant is_ascending(leaks.map(leak => leak.hearing.id))
+    invariant every leak in leaks {
+      is_found_at(leak, exchange, leak.hearing.id)
+        and at > 0
+        and leak.hearing.id <= suspects[at - 1]
+    }
+
+    invariant every other in suspects[..at] {
+      if other < exchange.topology.sessions.size and is_leak(exchange, other) {
+        any leak in leaks { leak.hearing.id == other }
+      }
     }
 
     leaks.push(leak_at(exchange, id) else continue)
   }
 
-  add_followers(exchange, edit leaks)
   leaks
 }
 
-fn add_followers(exchange: Exchange, edit leaks: List<Leak>) {
-  claim leaks.size == (old leaks).size
-  claim every at, leak in leaks {
-    leak.hearing == (old leaks)[at].hearing and leak.source == (old leaks)[at].source
-  }
-
-  var positions = Map<(NetworkId, NetworkId), Size>()
-  for at, leak in leaks {
-    positions[(leak.hearing.session.from, leak.hearing.session.to)] = at
-  }
-
-  for network, choice in exchange.state.choices {
-    :learned(offer) = choice else continue
-    var receiver = network
-    for sender in offer.route.path {
-      if positions.get((sender, receiver)) is some(at) { leaks[at].followers.push(network) }
-      receiver = sender
+// Returns the networks whose settled paths cross this session, in declaration order.
+fn followers(exchange: Exchange, crossed: SessionId) -> List<NetworkId> {
+  var found = List<NetworkId>(), pending: List<SessionId> = [crossed]
+  while pending.pop() is some(id) {
+    session = exchange.topology.sessions[id]
+    if exchange.state.choices[session.to] is :learned(offer) and offer.from.id == session.from {
+      found.push(session.to)
+      pending.extend(exchange.topology.outgoing[session.to])
     }
   }
+
+  found.sort()
+  found
 }
 
 // If a network carries anyone's traffic between two neighbors, and neither of them pays it, then
@@ -120,14 +142,18 @@ pub proof fn unpaid_transit_is_a_leak(exchange: Exchange, id: SessionId, upstrea
   }
 }
 
-pub fn print_leaks(topology: Topology, leaks: [Leak], is_brief: Bool) {
+pub fn print_leaks(exchange: Exchange, leaks: [Leak], is_brief: Bool) {
+  topology = exchange.topology.value
   if not leaks.is_empty() { Console.print("") }
   for leak in leaks {
     session = leak.hearing.session
     from = neighbor_text(topology, leak.source)
     to = neighbor_text(topology, session.receiver())
     Console.print("  Leak: {topology.name(session.from)} passes a route from {from} to {to}")
-    if not is_brief { print_effect(topology, leak) }
+    if is_brief { continue }
+
+    print_effect(topology, leak)
+    if exchange.is_settled() { print_followers(exchange, leak) }
   }
 }
 
@@ -147,8 +173,11 @@ fn print_effect(topology: Topology, leak: Leak) {
   }
 
   print_clauses(topology, hearing)
-  if not leak.followers.is_empty() {
-    names = leak.followers.map(id => topology.name(id))
+}
+
+fn print_followers(exchange: Exchange, leak: Leak) {
+  names = followers(exchange, leak.hearing.id).map(id => exchange.topology.name(id))
+  if not names.is_empty() {
     Console.print("    for this prefix, it's on the chosen path of {names.join(", ")}")
   }
 }

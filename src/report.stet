@@ -7,7 +7,7 @@ import ./exchange { Exchange, has_read_nothing }
 import ./expectation_report
 import ./expectations
 import ./history { History }
-import ./leaks { is_leak, print_leaks, settled_leaks }
+import ./leaks { are_the_leaks, is_leak, print_leaks, settled_leaks }
 import ./runs { Run }
 import ./scenario { Change, Point, Scenario }
 import ./settled_report
@@ -206,7 +206,10 @@ fn print_verdict(verdict: Verdict, earlier: List<Choice>?, settings: Settings) -
   }
 
   // However few choices are listed, a settled verdict has all its leaks.
-  claim if verdict.outcome is :settles { print_leaks(leaks: settled_leaks(ending)) called }
+  claim if verdict.outcome is :settles { print_leaks called }
+  claim before print_leaks(_, shown, _) {
+    verdict.outcome is not :settles or are_the_leaks(shown, ending)
+  }
 
   prefix = verdict.run.exchange.prefix
   steps = verdict.steps.with_noun("step", "steps")
@@ -223,8 +226,8 @@ fn print_verdict(verdict: Verdict, earlier: List<Choice>?, settings: Settings) -
       }
 
       // An event can start or end a leak without changing any choice, so leaks are always listed.
-      leaks = settled_leaks(verdict.run.exchange)
-      print_leaks(verdict.run.exchange.topology.value, leaks, settings.is_brief)
+      leaks = settled_leaks(verdict.run.exchange, verdict.run.exchange.topology.session_ids())
+      print_leaks(verdict.run.exchange, leaks, settings.is_brief)
       if leaks.is_empty() { :clean } else { :leak }
     }
     :oscillates(period) => {

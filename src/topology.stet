@@ -95,6 +95,8 @@ pub fn Topology.new(take networks: List<Network>, links: [Session]) -> Topology 
 
 pub fn Topology.name(self, id: NetworkId) -> Str { @networks[id].name }
 
+pub fn Topology.session_ids(self) -> List<SessionId> { List.filled_by(@sessions.size, id => id) }
+
 pub fn Topology.session_between(self, from: NetworkId, to: NetworkId) -> SessionId? {
   claim if result is some(id) { id < @sessions.size }
   claim every id, session in @sessions {
