@@ -3,6 +3,7 @@
 import addr
 import ./decision { Choice, Offer, admit, announce, choose, choose_in_tie, is_best, is_better }
 import ./routes { NetworkId, Route }
+import ./scenario { Change }
 import ./topology { SessionId, Topology, is_ascending }
 
 // States are compared at every step, so the fields that are cheapest to compare come first.
@@ -116,6 +117,34 @@ pub spec fn has_read_nothing(was: Exchange, now: Exchange) -> Bool {
     }
 }
 
+// A link is cut or restored in both directions, and an event changes no other link or origin. Its
+// news waits for the stated order, and nobody forgets what they've heard.
+pub spec fn has_applied(was: Exchange, change: Change, now: Exchange) -> Bool {
+  has_read_nothing(was, now) and now.prefix == was.prefix and match change {
+    :origin(network, _, is_origin) => network < was.topology.networks.size
+      and now.state.is_origin == was.state.is_origin.with_item_at(network, is_origin)
+      and now.state.is_cut == was.state.is_cut
+      and now.state.choices == was.state.choices.with_item_at(network, now.state.choices[network])
+    :link(a, b, is_cut) => now.state.is_origin == was.state.is_origin
+      and now.state.choices == was.state.choices
+      and every id, session in now.topology.sessions {
+        is_named =
+          (session.from == a and session.to == b) or (session.from == b and session.to == a)
+        now.state.is_cut[id] == if is_named { is_cut } else { was.state.is_cut[id] }
+      }
+  }
+}
+
+// The list has just the sessions that have started to wait, in order.
+pub spec fn have_joined(ids: [SessionId], was: State, now: State) -> Bool {
+  is_ascending(ids)
+    and was.is_waiting.size == now.is_waiting.size
+    and (every id in ids { id < now.is_waiting.size })
+    and every id, is_waiting in now.is_waiting {
+      ids.has(id) == (is_waiting and not was.is_waiting[id])
+    }
+}
+
 pub spec fn is_reader(topology: Topology, batch: [SessionId], network: NetworkId) -> Bool {
   any id in batch {
     id < topology.sessions.size and topology.sessions[id].to == network
@@ -178,24 +207,47 @@ pub fn Exchange.waiting(self) -> List<SessionId> {
   waiting
 }
 
-pub fn Exchange.set_origin(edit self, network: NetworkId, is_origin: Bool) {
+// Returns the sessions that have joined the waiting ones.
+pub fn Exchange.apply(edit self, change: Change) -> List<SessionId> {
+  claim has_applied(old self, change, self) and have_joined(result, old @state, @state)
+
+  match change {
+    :origin(network, _, is_origin) => @set_origin(network, is_origin)
+    :link(a, b, is_cut) => {
+      var sent = List<SessionId>()
+      for id in @topology.value.sessions_of_link(a, b) {
+        if @set_cut(id, is_cut) { sent.push(id) }
+      }
+
+      sent
+    }
+  }
+}
+
+// Returns the sessions that have joined the waiting ones.
+pub fn Exchange.set_origin(edit self, network: NetworkId, is_origin: Bool) -> List<SessionId> {
   claim @state.is_origin == (old @state.is_origin).with_item_at(network, is_origin)
   claim @state.is_cut == old @state.is_cut
-  claim has_read_nothing(old self, self)
+  claim @state.choices == (old @state.choices).with_item_at(network, @state.choices[network])
+  claim has_read_nothing(old self, self) and have_joined(result, old @state, @state)
 
   var sent = List<SessionId>()
   @state.is_origin[network] = is_origin
   @state.reconsider(@topology.value, @prefix, network, true, edit sent)
+  sent
 }
 
-// A cut reaches the receiver as a withdrawal, which waits its turn like any other message.
-pub fn Exchange.set_cut(edit self, id: SessionId, is_cut: Bool) {
+// A cut reaches the receiver as a withdrawal, which waits its turn like any other message. Returns
+// whether the session has joined the waiting ones.
+pub fn Exchange.set_cut(edit self, id: SessionId, is_cut: Bool) -> Bool {
   claim @state.is_cut == (old @state.is_cut).with_item_at(id, is_cut)
-  claim @state.is_origin == old @state.is_origin
+  claim @state.is_origin == old @state.is_origin and @state.choices == old @state.choices
   claim has_read_nothing(old self, self)
+  claim @state.is_waiting == (old @state.is_waiting).with_item_at(id, @state.is_waiting[id])
+  claim result == (@state.is_waiting[id] and not (old @state.is_waiting)[id])
 
   @state.is_cut[id] = is_cut
-  _ = @state.speak(@topology.value, @prefix, id)
+  @state.speak(@topology.value, @prefix, id)
 }
 
 // Delivers these sessions' messages together, and then lets their receivers choose and announce, in

@@ -18,7 +18,7 @@ const b_to_a = 5
 fn announced() -> Exchange {
   scenario = parser.parse(triangle)
   var exchange = Exchange(Frozen.of(scenario.topology), scenario.origins.keys()[0])
-  exchange.set_origin(0, true)
+  _ = exchange.set_origin(0, true)
   exchange
 }
 
@@ -52,7 +52,7 @@ test "in any order, routes spread, and a withdrawal clears them all" (picks: Lis
   exchange.settle(picks)
   expect exchange.paths() == [[], [2, 0], [0]]
 
-  exchange.set_origin(0, false)
+  _ = exchange.set_origin(0, false)
   exchange.settle(picks)
   expect exchange.state.choices.all(choice => choice is :no_route)
 }

@@ -3,7 +3,7 @@ import addr
 import system { Stdout }
 import ./cycle_report
 import ./decision { Choice }
-import ./exchange { Exchange, has_read_nothing }
+import ./exchange { Exchange }
 import ./expectation_report
 import ./expectations
 import ./history { History }
@@ -46,7 +46,7 @@ pub fn run(scenario: Scenario, settings: Settings) -> Finding uses Console, Stdo
   var worst: Finding = :clean, histories = List<Frozen<History>>()
   for prefix, origins in scenario.origins {
     var exchange = Exchange(topology, prefix)
-    for origin in origins { exchange.set_origin(origin, true) }
+    for origin in origins { _ = exchange.set_origin(origin, true) }
 
     (finding, history) = run_prefix(scenario, exchange, settings)
     worst = worse(worst, finding)
@@ -129,35 +129,8 @@ fn run_event(
 
   // This has to come first, since a network that starts or stops originating chooses again at once.
   earlier: List<Choice>? = if settings.only_changes { exchange.state.choices } else { none }
-  apply(change, edit exchange)
+  _ = exchange.apply(change)
   run_stage(scenario, edit exchange, earlier, settings)
-}
-
-fn apply(change: Change, edit exchange: Exchange) {
-  // A link is cut or restored in both directions, and an event changes no other link or origin.
-  spec was = old exchange.state
-  claim if change is :origin(network, _, is_origin) {
-    exchange.state.is_origin == was.is_origin.with_item_at(network, is_origin)
-      and exchange.state.is_cut == was.is_cut
-  }
-
-  claim if change is :link(a, b, is_cut) {
-    exchange.state.is_origin == was.is_origin and every id, session in exchange.topology.sessions {
-      is_named = (session.from == a and session.to == b) or (session.from == b and session.to == a)
-      exchange.state.is_cut[id] == if is_named { is_cut } else { was.is_cut[id] }
-    }
-  }
-
-  // Its news waits for the stated order, and nobody forgets what they've heard.
-  claim has_read_nothing(old exchange, exchange)
-
-  match change {
-    :origin(network, _, is_origin) => exchange.set_origin(network, is_origin)
-    :link(a, b, is_cut) => for (from, to) in [(a, b), (b, a)] {
-      id = exchange.topology.session_between(from, to) else panic("the parser found the link")
-      exchange.set_cut(id, is_cut)
-    }
-  }
 }
 
 // If there are `earlier` choices, a settled verdict only lists those that have changed.

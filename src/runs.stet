@@ -1,13 +1,13 @@
 // Delivers an exchange's messages in the stated order, one step at a time.
-import ./exchange { Exchange, has_delivered, is_reader, lists_exactly }
+import ./exchange { Exchange, has_applied, has_delivered, is_reader, lists_exactly }
 import ./queue { Queue, is_distinct }
 import ./routes { NetworkId }
-import ./scenario { Order }
+import ./scenario { Change, Order }
 import ./topology { SessionId, is_ascending }
 
 pub type Schedule =
   | queue(Queue)
-  | rounds
+  | rounds(List<SessionId>)       // the waiting messages, so that a step needn't search for them
   | turns(Size, List<NetworkId>)  // the position of the next network that has something to read
 
 // The whole state, which alone decides every later step. The schedule comes first because it's the
@@ -16,6 +16,10 @@ pub type Run { pub readonly schedule: Schedule, pub readonly exchange: Exchange 
   // The queue holds exactly the waiting messages, once each.
   claim if @schedule is :queue(queue) {
     is_distinct(queue.contents()) and lists_exactly(queue.contents(), @exchange.state.is_waiting)
+  }
+
+  claim if @schedule is :rounds(ids) {
+    is_ascending(ids) and lists_exactly(ids, @exchange.state.is_waiting)
   }
 
   // No turn is spent on a network that has nothing to read.
@@ -41,7 +45,7 @@ pub spec fn is_next_turn(exchange: Exchange, turns: [NetworkId], start: Int, at:
 pub spec fn is_due(run: Run, id: SessionId) -> Bool {
   run.exchange.state.is_waiting[id] and match run.schedule {
     :queue(queue) => queue.contents().first() == id
-    :rounds => true
+    :rounds(_) => true
     :turns(at, turns) => turns.get(at) == run.exchange.topology.sessions[id].to
   }
 }
@@ -50,7 +54,7 @@ pub fn Run.new(take exchange: Exchange, order: Order, turns: [NetworkId]) -> Run
   claim result.exchange == old exchange
   claim match result.schedule {
     :queue(queue) => order == :queue and is_ascending(queue.contents())
-    :rounds => order == :rounds
+    :rounds(_) => order == :rounds
     :turns(at, kept) => order == :turns
       and kept == turns
       and (result.exchange.is_settled() or is_next_turn(result.exchange, turns, 0, at))
@@ -62,11 +66,33 @@ pub fn Run.new(take exchange: Exchange, order: Order, turns: [NetworkId]) -> Run
       queue.push_all(exchange.waiting())
       :queue(queue)
     }
-    :rounds => :rounds
+    :rounds => :rounds(exchange.waiting())
     :turns => :turns(next_reader(exchange, turns, 0), turns)
   }
 
   Run { schedule, exchange }
+}
+
+// Starts a settled run again, with the news of an event.
+pub fn Run.apply(edit self, change: Change) {
+  require @exchange.is_settled()
+  claim has_applied(old @exchange, change, @exchange)
+
+  // The order is the same, and starts afresh as it does in a new run.
+  claim match old @schedule {
+    :queue(_) => @schedule is :queue(queue) and is_ascending(queue.contents())
+    :rounds(_) => @schedule is :rounds(_)
+    :turns(_, turns) => @schedule is :turns(at, kept)
+      and kept == turns
+      and (@exchange.is_settled() or is_next_turn(@exchange, turns, 0, at))
+  }
+
+  sent = @exchange.apply(change)
+  match edit @schedule {
+    :queue(queue) => queue.push_all(sent)
+    :rounds(ids) => ids = sent
+    :turns(at, turns) => at = next_reader(@exchange, turns, 0)
+  }
 }
 
 // Returns the sessions whose messages the next step delivers.
@@ -78,7 +104,7 @@ pub fn Run.next_batch(self) -> List<SessionId> {
 
   match @schedule {
     :queue(queue) => [queue.first else panic("every waiting message is in the queue")]
-    :rounds => @exchange.waiting()
+    :rounds(ids) => ids
     :turns(at, turns) =>
       @exchange.topology.incoming[turns[at]].filter(id => @exchange.state.is_waiting[id])
   }
@@ -119,7 +145,7 @@ pub fn Run.step(edit self) {
       and was.contents().size > 0
       and was.contents()[1..].is_prefix_of(now.contents())
       and is_ascending(now.contents()[was.contents().size - 1..])
-    :rounds => @schedule is :rounds
+    :rounds(_) => @schedule is :rounds(_)
     :turns(was, turns) => @schedule is :turns(now, kept)
       and kept == turns
       and (@exchange.is_settled() or is_next_turn(@exchange, turns, was + 1, now))
@@ -131,7 +157,7 @@ pub fn Run.step(edit self) {
       queue.drop_first()
       queue.push_all(sent)
     }
-    :rounds => {}
+    :rounds(ids) => ids = sent
     :turns(at, turns) => at = next_reader(@exchange, turns, at + 1)
   }
 }

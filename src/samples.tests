@@ -16,7 +16,7 @@ pub fn start(text: Str, index: Size = 0) -> Run {
   scenario = parser.parse(text)
   prefix = scenario.origins.keys()[index]
   var exchange = Exchange(Frozen.of(scenario.topology), prefix)
-  for origin in scenario.origins[prefix] { exchange.set_origin(origin, true) }
+  for origin in scenario.origins[prefix] { _ = exchange.set_origin(origin, true) }
   Run(exchange, scenario.order, scenario.turns)
 }
 

@@ -106,6 +106,19 @@ pub fn Topology.session_between(self, from: NetworkId, to: NetworkId) -> Session
   @outgoing[from].first_where(id => @sessions[id].to == to)
 }
 
+// Returns both directions of a link, in order.
+pub fn Topology.sessions_of_link(self, a: NetworkId, b: NetworkId) -> [SessionId; 2] {
+  claim result[0] <= result[1] < @sessions.size
+  claim every id, session in @sessions {
+    is_named = (session.from == a and session.to == b) or (session.from == b and session.to == a)
+    is_named == (id == result[0] or id == result[1])
+  }
+
+  there = @session_between(a, b) else panic("the parser found the link")
+  back = @session_between(b, a) else panic("a link runs both ways")
+  [min(there, back), max(there, back)]
+}
+
 fn index_by_end(ends: [NetworkId], network_count: Size) -> List<List<SessionId>> {
   claim is_index(result, ends, network_count)
   claim every ids in result { is_ascending(ids) }
