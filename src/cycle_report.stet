@@ -44,7 +44,8 @@ pub fn print_messages(start: Run, done: Int, period: Int) {
   }
 
   Console.print("\n  The cycle:")
-  trace.print_steps(start, done, period)
+  var run = copy start
+  trace.print_steps(edit run, done, period)
 }
 
 fn print_stops(topology: Topology, name: Str, stops: [Stop], is_brief: Bool) {

@@ -76,13 +76,16 @@ pub spec fn is_found_at(leak: Leak, exchange: Exchange, id: SessionId) -> Bool {
     and leak.hearing.source == leak.source
 }
 
+pub spec fn has_every_leak(suspects: [SessionId], exchange: Exchange) -> Bool {
+  every id in 0..exchange.topology.sessions.size {
+    if is_leak(exchange, id) { suspects.has(id) }
+  }
+}
+
 // Only looks at the `suspects`, which can be in any order.
 pub fn settled_leaks(exchange: Exchange, take suspects: List<SessionId>) -> List<Leak> {
   proved require exchange.is_settled()
-  proved require every id in 0..exchange.topology.sessions.size {
-    if is_leak(exchange, id) { suspects.has(id) }
-  }
-
+  proved require has_every_leak(suspects, exchange)
   claim are_the_leaks(result, exchange)
 
   suspects.sort()

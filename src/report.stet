@@ -2,15 +2,16 @@
 import addr
 import system { Stdout }
 import ./cycle_report
-import ./decision { Choice }
+import ./events { Shift, are_the_shifts, restarted }
 import ./exchange { Exchange }
 import ./expectation_report
 import ./expectations
 import ./history { History }
-import ./leaks { are_the_leaks, is_leak, print_leaks, settled_leaks }
+import ./leaks { are_the_leaks, has_every_leak, is_leak, print_leaks, settled_leaks }
 import ./runs { Run }
 import ./scenario { Change, Point, Scenario }
 import ./settled_report
+import ./topology { SessionId }
 import ./trace
 import ./verdicts { Verdict, after }
 
@@ -29,10 +30,26 @@ fn worse(a: Finding, b: Finding) -> Finding {
   if Int(a) > Int(b) { a } else { b }
 }
 
+// How far one prefix has got.
+data Progress {
+  verdict: Verdict,  // the latest
+  twin: Run,  // a copy of its run, which stays behind while the next is searched for
+  suspects: List<SessionId>,  // no other session has a leak
+}
+
+spec fn is_up_to_date(progress: Progress) -> Bool {
+  progress.twin == progress.verdict.run
+    and has_every_leak(progress.suspects, progress.twin.exchange)
+}
+
 // It can't see a clock, a random number or a file, so a scenario always gives the same report.
 pub fn run(scenario: Scenario, settings: Settings) -> Finding uses Console, Stdout {
   // A search may go on until it's interrupted, so all that's been printed is written out first.
   claim before verdicts.decide(_, _) {
+    after Console.print(_) returned _ { Stdout.flush called }
+  }
+
+  claim before events.decide_after(_, _, _, _) {
     after Console.print(_) returned _ { Stdout.flush called }
   }
 
@@ -63,22 +80,32 @@ fn run_prefix(
   take exchange: Exchange,
   settings: Settings,
 ) -> (Finding, History?) {
-  var worst = run_stage(scenario, edit exchange, none, settings)
-  points = points_checked(scenario, exchange.prefix)
-  var history: History? = if points.is_empty() { none } else { History(exchange) }
-  var due: Point? = none  // the first point that's checked since the latest event was run
+  prefix = exchange.prefix
+  var progress = start_prefix(Run(exchange, scenario.order, scenario.turns), settings)
+  var worst = print_verdict(progress.verdict, none, edit progress.suspects, settings)
+
+  points = points_checked(scenario, prefix)
+  var history: History? = if points.is_empty() { none } else { History(progress.twin.exchange) }
+  var due: Point? = none  // the first point that's checked since the routing last changed
   for index, event in scenario.events {
-    if event.concerns(exchange.prefix) {
-      if worst is :undecided | :oscillation {
-        Console.print("\nNot reached, since it hasn't settled: {event.source} (line {event.line})")
-      } else {
+    invariant is_up_to_date(progress)
+
+    if event.concerns(prefix) {
+      if progress.verdict.outcome is :settles {
         Console.print("\nThen {event.source} (line {event.line})")
-        worst = worse(worst, run_event(scenario, event.change, edit exchange, settings))
-        due = points.get(points.partition_point(point => point <= index))
+        (finding, has_changed) = run_event(event.change, edit progress, settings)
+        worst = worse(worst, finding)
+        if has_changed {
+          due = points.get(points.partition_point(point => point <= index))
+        }
+      } else {
+        Console.print("\nNot reached, since it hasn't settled: {event.source} (line {event.line})")
       }
     }
 
-    if due == index + 1 and edit history is some(kept) { kept.record(index + 1, exchange) }
+    if due == index + 1 and edit history is some(kept) {
+      kept.record(index + 1, progress.twin.exchange)
+    }
   }
 
   (worst, history)
@@ -116,45 +143,60 @@ fn check_expectations(scenario: Scenario, histories: [Frozen<History>]) -> Findi
   finding
 }
 
-fn run_event(
-  scenario: Scenario,
-  change: Change,
-  edit exchange: Exchange,
-  settings: Settings,
-) -> Finding {
-  // What's shown as a network's earlier choice is the one that it had just before the event.
-  claim before settled_report.print_changes(_, _, shown, _) {
-    shown == (old exchange).state.choices
-  }
+fn start_prefix(take start: Run, settings: Settings) -> Progress {
+  // The state that's left for events and for expectations only depends on the search.
+  claim result.verdict == verdicts.decide(old start, settings.max_steps) and is_up_to_date(result)
 
-  // This has to come first, since a network that starts or stops originating chooses again at once.
-  earlier: List<Choice>? = if settings.only_changes { exchange.state.choices } else { none }
-  _ = exchange.apply(change)
-  run_stage(scenario, edit exchange, earlier, settings)
-}
-
-// If there are `earlier` choices, a settled verdict only lists those that have changed.
-fn run_stage(
-  scenario: Scenario,
-  edit exchange: Exchange,
-  earlier: List<Choice>?,
-  settings: Settings,
-) -> Finding {
-  // The state that's left for later events and for expectations only depends on the search.
-  spec search =
-    verdicts.decide(Run(old exchange, scenario.order, scenario.turns), settings.max_steps)
-  claim exchange == search.run.exchange
-
-  start = Run(exchange, scenario.order, scenario.turns)
   _ = Stdout.flush()  // If this fails, so does main's, which reports it.
   verdict = verdicts.decide(start, settings.max_steps)
-  if settings.is_traced and verdict.steps > 0 {
-    Console.print("\n{exchange.prefix}, step by step:")
-    trace.print_steps(start, 0, verdict.steps)
+  catch_up(edit start, verdict, false, settings)
+  suspects = start.exchange.topology.value.session_ids()
+  Progress { verdict, twin: start, suspects }
+}
+
+// Returns the finding, and whether the prefix's routing has changed.
+fn run_event(change: Change, edit progress: Progress, settings: Settings) -> (Finding, Bool) {
+  proved require is_up_to_date(progress)
+
+  // The state that's left for later events and for expectations only depends on the search.
+  claim progress.verdict
+    == verdicts.decide(restarted(old progress.twin, change), settings.max_steps)
+  claim is_up_to_date(progress)
+
+  // No change is left out, and each earlier choice is the one from just before the event.
+  claim before settled_report.print_changes(now, shown, _) {
+    are_the_shifts(shown, (old progress).twin.exchange.state.choices, now.state.choices)
   }
 
-  exchange = verdict.run.exchange
-  print_verdict(verdict, earlier, settings)
+  _ = Stdout.flush()  // If this fails, so does main's, which reports it.
+  (shifts, is_quick) =
+    events.decide_after(edit progress.verdict, progress.twin, change, settings.max_steps)
+  progress.twin.apply(change)
+  catch_up(edit progress.twin, progress.verdict, is_quick, settings)
+  events.add_suspects(edit progress.suspects, progress.twin.exchange, change, shifts)
+
+  has_changed = not shifts.is_empty() or progress.verdict.outcome is not :settles
+  shown: List<Shift>? = if settings.only_changes { shifts } else { none }
+  (print_verdict(progress.verdict, shown, edit progress.suspects, settings), has_changed)
+}
+
+// Brings the run that a search started from up to its verdict, and prints any trace on the way.
+fn catch_up(edit run: Run, verdict: Verdict, is_quick: Bool, settings: Settings) {
+  proved require verdict.steps >= 0 and after(run, verdict.steps) == verdict.run
+  claim run == verdict.run
+
+  if settings.is_traced and verdict.steps > 0 {
+    Console.print("\n{run.exchange.prefix}, step by step:")
+    trace.print_steps(edit run, 0, verdict.steps)
+  } else if is_quick {
+    for done in 0..verdict.steps {
+      invariant after(old run, done) == run
+
+      run.step()
+    }
+  } else {
+    run = verdict.run
+  }
 }
 
 fn print_order(scenario: Scenario) {
@@ -163,7 +205,15 @@ fn print_order(scenario: Scenario) {
   Console.print("Order: {scenario.order.name} ({scenario.order.meaning}{sequence})")
 }
 
-fn print_verdict(verdict: Verdict, earlier: List<Choice>?, settings: Settings) -> Finding {
+// If there are `shifts`, a settled verdict lists only those. It narrows the `suspects` to its
+// leaks.
+fn print_verdict(
+  verdict: Verdict,
+  shifts: List<Shift>?,
+  edit suspects: List<SessionId>,
+  settings: Settings,
+) -> Finding {
+  proved require has_every_leak(suspects, verdict.run.exchange)
   proved require match verdict.outcome {
     :settles => verdict.run.exchange.is_settled()
     :oscillates(period) => period >= 1 and after(verdict.run, period) == verdict.run
@@ -178,6 +228,8 @@ fn print_verdict(verdict: Verdict, earlier: List<Choice>?, settings: Settings) -
     :undecided => Finding.undecided
   }
 
+  claim has_every_leak(suspects, ending)
+
   // However few choices are listed, a settled verdict has all its leaks.
   claim if verdict.outcome is :settles { print_leaks called }
   claim before print_leaks(_, shown, _) {
@@ -188,18 +240,18 @@ fn print_verdict(verdict: Verdict, earlier: List<Choice>?, settings: Settings) -
   steps = verdict.steps.with_noun("step", "steps")
   match verdict.outcome {
     :settles => {
-      if earlier is some(choices) {
-        changed = settled_report.changed_networks(choices, verdict.run.exchange.state.choices)
+      if shifts is some(changed) {
         remark: Str = if changed.is_empty() { ", and no choice changes" } else { "" }
         Console.print("\n{prefix} settles after {steps}{remark}.")
-        settled_report.print_changes(verdict.run.exchange, changed, choices, settings.is_brief)
+        settled_report.print_changes(verdict.run.exchange, changed, settings.is_brief)
       } else {
         Console.print("\n{prefix} settles after {steps}.")
         settled_report.print_choices(verdict.run.exchange, settings.is_brief)
       }
 
       // An event can start or end a leak without changing any choice, so leaks are always listed.
-      leaks = settled_leaks(verdict.run.exchange, verdict.run.exchange.topology.session_ids())
+      leaks = settled_leaks(verdict.run.exchange, suspects)
+      suspects = leaks.map(leak => leak.hearing.id)
       print_leaks(verdict.run.exchange, leaks, settings.is_brief)
       if leaks.is_empty() { :clean } else { :leak }
     }

@@ -1,9 +1,10 @@
 // Prints each network's choice once things have settled, and what became of its other offers.
 import ./decision { Choice, Offer }
+import ./events { Shift }
 import ./exchange { Exchange }
 import ./hearings { Hearing, hear }
 import ./routes { NetworkId }
-import ./topology { Topology, is_ascending }
+import ./topology { Topology }
 import ./wording { choice_text, earlier_choice_text, print_clauses, route_text }
 
 pub fn print_choices(exchange: Exchange, is_brief: Bool) {
@@ -12,33 +13,13 @@ pub fn print_choices(exchange: Exchange, is_brief: Bool) {
   for network in 0..exchange.state.choices.size { print_choice(exchange, network, is_brief) }
 }
 
-// Returns the networks whose choices differ, in declaration order.
-pub fn changed_networks(earlier: [Choice], now: [Choice]) -> List<NetworkId> {
-  require earlier.size == now.size
-  claim is_ascending(result) and every network in result { network < now.size }
-  claim every network, choice in now { result.has(network) == (choice != earlier[network]) }
-
-  var changed = List<NetworkId>()
-  for network, choice in now {
-    if choice != earlier[network] { changed.push(network) }
-  }
-
-  changed
-}
-
-// Prints just the `changed` networks, each with its earlier choice.
-pub fn print_changes(exchange: Exchange, changed: [NetworkId], earlier: [Choice], is_brief: Bool) {
+// Prints just the networks that have changed, each with its earlier choice.
+pub fn print_changes(exchange: Exchange, shifts: [Shift], is_brief: Bool) {
   proved require exchange.is_settled()
 
-  // A reader who keeps the earlier choices of the networks that aren't listed is never misled.
-  proved require earlier.size == exchange.state.choices.size
-  proved require every network, choice in exchange.state.choices {
-    changed.has(network) or earlier[network] == choice
-  }
-
-  for network in changed {
-    print_choice(exchange, network, is_brief)
-    Console.print("    before, it {earlier_choice_text(exchange.topology.value, earlier[network])}")
+  for shift in shifts {
+    print_choice(exchange, shift.network, is_brief)
+    Console.print("    before, it {earlier_choice_text(exchange.topology.value, shift.earlier)}")
   }
 }
 

@@ -3,13 +3,17 @@ import ./exchange { Exchange }
 import ./hearings { hear }
 import ./runs { Run }
 import ./topology { SessionId }
+import ./verdicts { after }
 import ./wording { choice_text, route_text }
 
-// `start` is the state after `done` steps.
-pub fn print_steps(start: Run, done: Int, count: Int) {
-  topology = start.exchange.topology.value
-  var run = start
+// Takes `count` more steps of a run that has taken `done`.
+pub fn print_steps(edit run: Run, done: Int, count: Int) {
+  claim after(old run, count) == run
+
+  topology = run.exchange.topology
   for step in done..done + count {
+    invariant after(old run, step - done) == run
+
     Console.print("  Step {step + 1}")
     batch = run.next_batch()
     for id in batch {
@@ -18,7 +22,7 @@ pub fn print_steps(start: Run, done: Int, count: Int) {
 
     for id in run.step_and_compare() {
       choice = run.exchange.state.choices[id]
-      Console.print("    {topology.name(id)} now {choice_text(topology, choice)}")
+      Console.print("    {topology.name(id)} now {choice_text(topology.value, choice)}")
     }
   }
 }

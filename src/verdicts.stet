@@ -1,5 +1,6 @@
 // Follows a run until it settles or repeats. There are finitely many states, so it does one or the
 // other in the end.
+import ./routes { NetworkId }
 import ./runs { Run }
 
 pub type Outcome =
@@ -39,7 +40,7 @@ pub spec fn after(start: Run, steps: Int) -> Run? {
 // This is Brent's method, which keeps one earlier state and not all of them. States are compared in
 // full, and never by a hash.
 pub fn decide(start: Run, max_steps: Int?) -> Verdict {
-  claim after(start, result.steps) == result.run
+  claim result.steps >= 0 and after(start, result.steps) == result.run
   claim match result.outcome {
     :settles => result.run.exchange.is_settled()
     :oscillates(period) =>
@@ -51,7 +52,7 @@ pub fn decide(start: Run, max_steps: Int?) -> Verdict {
     if result.outcome is :oscillates(period) { goes_on_from(start, result.steps, period) }
   }
 
-  var run = start, steps = 0, landmark = start, landmark_step = 0
+  var run = copy start, steps = 0, landmark = start, landmark_step = 0
   while not run.exchange.is_settled() {
     invariant 0 <= landmark_step <= steps and after(start, steps) == run
 
@@ -64,6 +65,59 @@ pub fn decide(start: Run, max_steps: Int?) -> Verdict {
   }
 
   Verdict { outcome: :settles, steps, run }
+}
+
+// Steps the run in place, and returns how many steps it took to settle. Unlike `decide`, it copies
+// no state, and so can't see a repeat. It gives up once it has delivered a message for each
+// session, since by then the copies would cost no more than the steps. `readers` gains those who
+// read one.
+pub fn settle_quickly(edit run: Run, max_steps: Int?, edit readers: List<NetworkId>) -> Int? {
+  claim if result is some(steps) {
+    settles_within(old run, steps, max_steps) and after(old run, steps) == run
+  }
+
+  claim run.exchange.topology == old run.exchange.topology
+  claim every network in old readers { readers.has(network) }
+  claim every network, choice in run.exchange.state.choices {
+    choice == (old run.exchange.state.choices)[network] or readers.has(network)
+  }
+
+  var steps = 0, delivered = 0
+  while not run.exchange.is_settled() {
+    invariant steps >= 0 and after(old run, steps) == run
+
+    batch = run.next_batch()
+    delivered += batch.size
+    if max_steps == steps or delivered > run.exchange.topology.sessions.size { return none }
+
+    for id in batch { readers.push(run.exchange.topology.sessions[id].to) }
+    run.step()
+    steps += 1
+  }
+
+  steps
+}
+
+pub spec fn settles_within(start: Run, steps: Int, max_steps: Int?) -> Bool {
+  steps >= 0
+    and after(start, steps) is some(run)
+    and run.exchange.is_settled()
+    and not (max_steps is some(limit) and 0 <= limit < steps)
+}
+
+// A run that settles within the limit can have no other verdict.
+pub proof fn settling_is_the_verdict(start: Run, steps: Int, max_steps: Int?) {
+  require settles_within(start, steps, max_steps)
+
+  spec verdict = decide(start, max_steps)
+  claim verdict.outcome == :settles and verdict.steps == steps
+
+  if verdict.outcome is :oscillates(period) {
+    a_repeat_never_settles(start, verdict.steps, period, steps)
+  }
+
+  if verdict.steps < steps { passes_through(start, verdict.steps + 1, steps) }
+  if steps < verdict.steps { passes_through(start, steps + 1, verdict.steps) }
 }
 
 // Replays the run twice, `period` steps apart, until the two are in the same state.
@@ -80,7 +134,7 @@ fn find_first_repeat(start: Run, period: Int) -> Verdict {
     ahead.step()
   }
 
-  var run = start, steps = 0
+  var run = copy start, steps = 0
   while run != ahead {
     invariant steps >= 0 and after(start, steps) == run and after(start, steps + period) == ahead
 
