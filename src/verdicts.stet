@@ -52,7 +52,7 @@ pub fn decide(start: Run, max_steps: Int?) -> Verdict {
     if result.outcome is :oscillates(period) { goes_on_from(start, result.steps, period) }
   }
 
-  var run = copy start, steps = 0, landmark = start, landmark_step = 0
+  var run = copy start, steps = 0, landmark: Run? = start, landmark_step = 0
   while not run.exchange.is_settled() {
     invariant 0 <= landmark_step <= steps and after(start, steps) == run
 
@@ -61,7 +61,10 @@ pub fn decide(start: Run, max_steps: Int?) -> Verdict {
     run.step()
     steps += 1
     if run == landmark { return find_first_repeat(start, steps - landmark_step) }
-    if steps > 2 * landmark_step { (landmark, landmark_step) = (run, steps) }
+    if steps > 2 * landmark_step {
+      _ = landmark.take()  // This frees the old one before the new one is made.
+      (landmark, landmark_step) = (run, steps)
+    }
   }
 
   Verdict { outcome: :settles, steps, run }
