@@ -2,11 +2,14 @@
 // and those mustn't cost a copy or a search of the whole state.
 import ./decision { Choice }
 import ./exchange { Exchange }
+import ./leaks { has_every_leak }
 import ./routes { NetworkId }
 import ./runs { Run }
 import ./scenario { Change }
-import ./topology { SessionId, is_ascending }
-import ./verdicts { Verdict, decide, settle_quickly, settling_is_the_verdict }
+import ./topology { Session, SessionId, is_ascending }
+import ./verdicts {
+  Verdict, decide, is_consistent, is_true_of, settle_quickly, settling_is_the_verdict,
+}
 
 // A network whose choice has changed.
 pub data Shift { network: NetworkId, earlier: Choice }
@@ -41,16 +44,18 @@ pub fn decide_after(
   proved require verdict.run == before
 
   // Whichever way it's found, it's the verdict of the full search.
-  claim verdict == decide(restarted(before, change), max_steps)
+  claim if decide(restarted(before, change), max_steps) returns search { verdict == search }
+  claim is_true_of(verdict, restarted(before, change), max_steps) and is_consistent(verdict)
   claim are_the_shifts(result.0, before.exchange.state.choices, verdict.run.exchange.state.choices)
 
   var suspects: List<NetworkId> = if change is :origin(network, _, _) { [network] } else { [] }
   verdict.run.apply(change)
+  spec start = verdict.run
   quick_steps = settle_quickly(edit verdict.run, max_steps, edit suspects)
   if quick_steps is some(steps) {
     verdict.outcome = :settles
     verdict.steps = steps
-    proof settling_is_the_verdict(restarted(before, change), steps, max_steps)
+    proof settling_is_the_verdict(start, max_steps, steps)
   } else {
     verdict.run = restarted(before, change)
     verdict = decide(verdict.run, max_steps)
@@ -72,7 +77,14 @@ fn shifts_among(take suspects: List<NetworkId>, earlier: [Choice], now: [Choice]
   suspects.retain(network => now[network] != earlier[network])
   suspects.sort()
   suspects.dedup()
-  suspects.map(network => Shift { network, earlier: earlier[network] })
+  prove every network, choice in now { choice == earlier[network] or suspects.has(network) }
+  shifts = suspects.map(network => Shift { network, earlier: earlier[network] })
+  prove every at, network in suspects { shifts[at].network == network }
+  prove every network in suspects {
+    any shift in shifts { shift.network == network }
+  }
+
+  shifts
 }
 
 // Adds the sessions on which an event may have started a leak.
@@ -82,6 +94,32 @@ pub fn add_suspects(
   change: Change,
   shifts: [Shift],
 ) {
+  claim every id in old suspects { suspects.has(id) }
+  claim every id, session in now.topology.sessions {
+    if is_link_of(change, session) or any shift in shifts { shift.network == session.from } {
+      suspects.has(id)
+    }
+  }
+
   if change is :link(a, b, _) { suspects.extend(now.topology.value.sessions_of_link(a, b)) }
   for shift in shifts { suspects.extend(now.topology.outgoing[shift.network]) }
+}
+
+spec fn is_link_of(change: Change, session: Session) -> Bool {
+  change is :link(a, b, _)
+    and ((session.from == a and session.to == b) or (session.from == b and session.to == a))
+}
+
+// A leak can only start where an event has changed the link or the sender's choice.
+pub proof fn no_leak_escapes(was: Exchange, now: Exchange, suspects: [SessionId]) {
+  require now.topology == was.topology
+    and now.prefix == was.prefix
+    and has_every_leak(suspects, was)
+  require every id, session in now.topology.sessions {
+    suspects.has(id)
+      or (now.state.is_cut[id] == was.state.is_cut[id]
+        and now.state.choices[session.from] == was.state.choices[session.from])
+  }
+
+  claim has_every_leak(suspects, now)
 }

@@ -91,6 +91,7 @@ pub fn settled_leaks(exchange: Exchange, take suspects: List<SessionId>) -> List
   suspects.sort()
   suspects.dedup()
   prove is_ascending(suspects)
+  prove has_every_leak(suspects, exchange)
   var leaks = List<Leak>()
   for at, id in suspects {
     invariant is_ascending(leaks.map(leak => leak.hearing.id))
@@ -107,6 +108,12 @@ pub fn settled_leaks(exchange: Exchange, take suspects: List<SessionId>) -> List
     }
 
     leaks.push(leak_at(exchange, id) else continue)
+  }
+
+  prove every id in suspects {
+    if id < exchange.topology.sessions.size and is_leak(exchange, id) {
+      any leak in leaks { leak.hearing.id == id }
+    }
   }
 
   leaks

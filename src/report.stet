@@ -13,7 +13,7 @@ import ./scenario { Change, Point, Scenario }
 import ./settled_report
 import ./topology { SessionId }
 import ./trace
-import ./verdicts { Verdict, after }
+import ./verdicts { Verdict, after, is_consistent }
 
 pub data Settings { is_brief: Bool, is_traced: Bool, only_changes: Bool, max_steps: Int? }
 
@@ -38,7 +38,8 @@ data Progress {
 }
 
 spec fn is_up_to_date(progress: Progress) -> Bool {
-  progress.twin == progress.verdict.run
+  is_consistent(progress.verdict)
+    and progress.twin == progress.verdict.run
     and has_every_leak(progress.suspects, progress.twin.exchange)
 }
 
@@ -145,7 +146,8 @@ fn check_expectations(scenario: Scenario, histories: [Frozen<History>]) -> Findi
 
 fn start_prefix(take start: Run, settings: Settings) -> Progress {
   // The state that's left for events and for expectations only depends on the search.
-  claim result.verdict == verdicts.decide(old start, settings.max_steps) and is_up_to_date(result)
+  claim result.verdict == verdicts.decide(old start, settings.max_steps)
+  claim is_up_to_date(result)
 
   _ = Stdout.flush()  // If this fails, so does main's, which reports it.
   verdict = verdicts.decide(start, settings.max_steps)
@@ -159,8 +161,13 @@ fn run_event(change: Change, edit progress: Progress, settings: Settings) -> (Fi
   proved require is_up_to_date(progress)
 
   // The state that's left for later events and for expectations only depends on the search.
-  claim progress.verdict
-    == verdicts.decide(restarted(old progress.twin, change), settings.max_steps)
+  claim if verdicts.decide(
+    restarted(old progress.twin, change),
+    settings.max_steps,
+  ) returns search {
+    progress.verdict == search
+  }
+
   claim is_up_to_date(progress)
 
   // No change is left out, and each earlier choice is the one from just before the event.
@@ -174,6 +181,11 @@ fn run_event(change: Change, edit progress: Progress, settings: Settings) -> (Fi
   progress.twin.apply(change)
   catch_up(edit progress.twin, progress.verdict, is_quick, settings)
   events.add_suspects(edit progress.suspects, progress.twin.exchange, change, shifts)
+  proof events.no_leak_escapes(
+    (old progress).twin.exchange,
+    progress.twin.exchange,
+    progress.suspects,
+  )
 
   has_changed = not shifts.is_empty() or progress.verdict.outcome is not :settles
   shown: List<Shift>? = if settings.only_changes { shifts } else { none }
@@ -214,11 +226,7 @@ fn print_verdict(
   settings: Settings,
 ) -> Finding {
   proved require has_every_leak(suspects, verdict.run.exchange)
-  proved require match verdict.outcome {
-    :settles => verdict.run.exchange.is_settled()
-    :oscillates(period) => period >= 1 and after(verdict.run, period) == verdict.run
-    :undecided => not verdict.run.exchange.is_settled()
-  }
+  proved require is_consistent(verdict)
 
   spec ending = verdict.run.exchange
   claim result == match verdict.outcome {

@@ -89,7 +89,14 @@ pub fn Run.apply(edit self, change: Change) {
 
   sent = @exchange.apply(change)
   match edit @schedule {
-    :queue(queue) => queue.push_all(sent)
+    :queue(queue) => {
+      prove queue.contents().size == 0 by {
+        no_flags_no_ids(queue.contents(), old @exchange.state.is_waiting)
+      }
+
+      queue.push_all(sent)
+      prove queue.contents() == sent
+    }
     :rounds(ids) => ids = sent
     :turns(at, turns) => at = next_reader(@exchange, turns, 0)
   }
@@ -191,4 +198,11 @@ fn next_reader(exchange: Exchange, turns: [NetworkId], start: Size) -> Size {
   }
 
   panic("every network has a turn")
+}
+
+proof fn no_flags_no_ids(ids: [SessionId], flags: [Bool]) {
+  require lists_exactly(ids, flags) and not flags.has(true)
+  claim ids.size == 0
+
+  if ids.size > 0 { prove ids.has(ids[0]) and flags[ids[0]] }
 }

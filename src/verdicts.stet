@@ -1,5 +1,6 @@
 // Follows a run until it settles or repeats. There are finitely many states, so it does one or the
 // other in the end.
+import ./exchange { Exchange }
 import ./routes { NetworkId }
 import ./runs { Run }
 
@@ -14,6 +15,7 @@ pub data Verdict { outcome: Outcome, steps: Int, run: Run }
 // Returns none if the run has settled, and so has no next state.
 fn stepped(take run: Run) -> Run? {
   claim if result is not none { not (old run).exchange.is_settled() }
+  claim if result is some(next) { has_same_links(next.exchange, (old run).exchange) }
 
   // Unless some network changes its choice, there's less left to deliver.
   spec was = old run.exchange.state
@@ -32,22 +34,38 @@ fn stepped(take run: Run) -> Run? {
   run
 }
 
+pub spec fn has_same_links(a: Exchange, b: Exchange) -> Bool {
+  a.topology == b.topology and a.prefix == b.prefix and a.state.is_cut == b.state.is_cut
+}
+
 // The state after this many steps, or none if the run settles sooner.
 pub spec fn after(start: Run, steps: Int) -> Run? {
+  claim if result is some(run) { has_same_links(run.exchange, start.exchange) }
+
   if steps <= 0 { start } else { stepped(try after(start, steps - 1)) }
+}
+
+pub spec fn is_true_of(verdict: Verdict, start: Run, max_steps: Int?) -> Bool {
+  verdict.steps >= 0 and after(start, verdict.steps) == verdict.run and match verdict.outcome {
+    :settles => verdict.run.exchange.is_settled()
+    :oscillates(period) => period >= 1 and after(start, verdict.steps + period) == verdict.run
+    :undecided => max_steps == verdict.steps and not verdict.run.exchange.is_settled()
+  }
+}
+
+// What can be told of a verdict from its own run.
+pub spec fn is_consistent(verdict: Verdict) -> Bool {
+  match verdict.outcome {
+    :settles => verdict.run.exchange.is_settled()
+    :oscillates(period) => period >= 1 and after(verdict.run, period) == verdict.run
+    :undecided => not verdict.run.exchange.is_settled()
+  }
 }
 
 // This is Brent's method, which keeps one earlier state and not all of them. States are compared in
 // full, and never by a hash.
 pub fn decide(start: Run, max_steps: Int?) -> Verdict {
-  claim result.steps >= 0 and after(start, result.steps) == result.run
-  claim match result.outcome {
-    :settles => result.run.exchange.is_settled()
-    :oscillates(period) =>
-      period >= 1 and result.steps >= 0 and after(start, result.steps + period) == result.run
-    :undecided => max_steps == result.steps and not result.run.exchange.is_settled()
-  }
-
+  claim is_true_of(result, start, max_steps)
   claim if result.outcome is :oscillates(period) { after(result.run, period) == result.run } by {
     if result.outcome is :oscillates(period) { goes_on_from(start, result.steps, period) }
   }
@@ -109,18 +127,20 @@ pub spec fn settles_within(start: Run, steps: Int, max_steps: Int?) -> Bool {
 }
 
 // A run that settles within the limit can have no other verdict.
-pub proof fn settling_is_the_verdict(start: Run, steps: Int, max_steps: Int?) {
+pub proof fn settling_is_the_verdict(start: Run, max_steps: Int?, steps: Int) {
   require settles_within(start, steps, max_steps)
+  claim every verdict: Verdict {
+    if is_true_of(verdict, start, max_steps) {
+      verdict.outcome == :settles and verdict.steps == steps
+    }
+  } by {
+    if verdict.outcome is :oscillates(period) {
+      a_repeat_never_settles(start, verdict.steps, period, steps)
+    }
 
-  spec verdict = decide(start, max_steps)
-  claim verdict.outcome == :settles and verdict.steps == steps
-
-  if verdict.outcome is :oscillates(period) {
-    a_repeat_never_settles(start, verdict.steps, period, steps)
+    if verdict.steps < steps { passes_through(start, verdict.steps + 1, steps) }
+    if steps < verdict.steps { passes_through(start, steps + 1, verdict.steps) }
   }
-
-  if verdict.steps < steps { passes_through(start, verdict.steps + 1, steps) }
-  if steps < verdict.steps { passes_through(start, steps + 1, verdict.steps) }
 }
 
 // Replays the run twice, `period` steps apart, until the two are in the same state.
