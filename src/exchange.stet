@@ -10,12 +10,11 @@ import ./topology { SessionId, Topology, is_ascending }
 pub data State {
   waiting_count: Size,
 
-  // For each session. Only the latest message waits, since it replaces any earlier one. That
-  // follows from the sender's choice, so it isn't worked out until it's read.
+  // For each session. Only the latest message waits, since it replaces any earlier one.
   is_waiting: List<Bool>,
   is_cut: List<Bool>,
-  heard: List<Route?>,   // the sender's latest message if it has been read, and otherwise none
-  offers: List<Offer?>,  // what the receiver admitted of the last message that it read
+  messages: List<Route?>,  // the sender's latest, or none if that's a withdrawal or is put off
+  offers: List<Offer?>,    // what the receiver admitted of the last message that it read
 
   // For each network
   is_origin: List<Bool>,
@@ -32,16 +31,25 @@ pub type Exchange {
   claim has_told_all(@state, @topology.value, @prefix)
   claim every method { @topology == old @topology and @prefix == old @prefix }
 
+// A hub may replace all its waiting messages at nearly every step. They follow from its choice, so
+// it puts off working one out until it's read. Other networks don't, since that can take a second
+// run of the export program.
+fn is_hub(topology: Topology, network: NetworkId) -> Bool { topology.outgoing[network].size > 32 }
+
+spec fn is_put_off(state: State, topology: Topology, id: SessionId) -> Bool {
+  state.is_waiting[id] and is_hub(topology, topology.sessions[id].from)
+}
+
 // What holds even in the middle of a step. A path starts with its sender, no offer contains its
 // receiver, and an offer is only out of date while a message is waiting to replace it.
 pub spec fn is_sound(state: State, topology: Topology, prefix: addr.Net) -> Bool {
   state.is_origin.size == state.choices.size == topology.networks.size
-    and state.is_waiting.size == state.heard.size == state.offers.size == topology.sessions.size
+    and state.is_waiting.size == state.messages.size == state.offers.size == topology.sessions.size
     and state.is_cut.size == topology.sessions.size
     and state.waiting_count == state.is_waiting.count(is_waiting => is_waiting)
     and (every id, session in topology.sessions {
-      if state.heard[id] is some(route) {
-        not state.is_waiting[id] and route.path.first() == session.from
+      if state.messages[id] is some(route) {
+        not is_put_off(state, topology, id) and route.path.first() == session.from
       }
     })
     and (every id, session in topology.sessions {
@@ -54,7 +62,7 @@ pub spec fn is_sound(state: State, topology: Topology, prefix: addr.Net) -> Bool
     and every id, session in topology.sessions {
       state.is_waiting[id]
         or state.offers[id]
-          == admit(topology.networks[session.to], prefix, session, state.heard[id])
+          == admit(topology.networks[session.to], prefix, session, state.messages[id])
     }
 }
 
@@ -77,9 +85,8 @@ spec fn is_unbeaten(state: State, topology: Topology, network: NetworkId) -> Boo
     }
 }
 
-// The receiver has read the sender's latest message, or it's waiting.
 pub spec fn has_told(state: State, topology: Topology, prefix: addr.Net, id: SessionId) -> Bool {
-  state.is_waiting[id] or state.heard[id] == state.told(topology, prefix, id)
+  is_put_off(state, topology, id) or state.messages[id] == state.told(topology, prefix, id)
 }
 
 pub spec fn has_told_all(state: State, topology: Topology, prefix: addr.Net) -> Bool {
@@ -162,7 +169,7 @@ pub fn Exchange.new(take topology: Frozen<Topology>, prefix: addr.Net) -> Exchan
     choices: List.filled(topology.networks.size, Choice.no_route),
     is_cut: List.filled(topology.sessions.size, false),
     is_waiting: List.filled(topology.sessions.size, false),
-    heard: List<Route?>.filled(topology.sessions.size, none),
+    messages: List<Route?>.filled(topology.sessions.size, none),
     offers: List<Offer?>.filled(topology.sessions.size, none),
   }
 
@@ -318,11 +325,11 @@ pub fn Exchange.deliver(edit self, batch: [SessionId]) -> List<SessionId> {
 // Returns whether the message changed the receiver's offer.
 fn State.receive(edit self, topology: Topology, prefix: addr.Net, id: SessionId) -> Bool {
   require @is_waiting[id]
-  proved require is_sound(self, topology, prefix)
+  proved require is_sound(self, topology, prefix) and has_told_all(self, topology, prefix)
   claim is_sound(self, topology, prefix)
   claim @is_origin == old @is_origin and @is_cut == old @is_cut
   claim @choices == old @choices
-  claim @heard == (old @heard).with_item_at(id, (old self).told(topology, prefix, id))
+  claim @messages == (old @messages).with_item_at(id, (old self).told(topology, prefix, id))
   claim @is_waiting == (old @is_waiting).with_item_at(id, false)
   claim @offers == (old @offers).with_item_at(id, @offers[id])
   claim result or @offers == old @offers
@@ -337,8 +344,8 @@ fn State.receive(edit self, topology: Topology, prefix: addr.Net, id: SessionId)
   @waiting_count -= 1
 
   session = topology.sessions[id]
-  @heard[id] = @told(topology, prefix, id)
-  offer = admit(topology.networks[session.to], prefix, session, @heard[id])
+  if is_hub(topology, session.from) { @messages[id] = @told(topology, prefix, id) }
+  offer = admit(topology.networks[session.to], prefix, session, @messages[id])
   if offer == @offers[id] { return false }
   @offers[id] = offer
   true
@@ -383,7 +390,7 @@ fn State.reconsider(
   if choice == @choices[network] { return }
 
   @choices[network] = choice
-  if @are_all_waiting(topology.outgoing[network]) { return }
+  if is_hub(topology, network) and @are_all_waiting(topology.outgoing[network]) { return }
 
   spec was = self
   for at, id in topology.outgoing[network] {
@@ -394,9 +401,9 @@ fn State.reconsider(
     invariant every other in 0..topology.sessions.size {
       if topology.outgoing[network][..at].has(other) {
         @is_waiting[other]
-          == (was.is_waiting[other] or was.told(topology, prefix, other) != was.heard[other])
+          == (was.is_waiting[other] or was.told(topology, prefix, other) != was.messages[other])
       } else {
-        @is_waiting[other] == was.is_waiting[other] and @heard[other] == was.heard[other]
+        @is_waiting[other] == was.is_waiting[other] and @messages[other] == was.messages[other]
       }
     }
 
@@ -451,13 +458,20 @@ fn State.speak(edit self, topology: Topology, prefix: addr.Net, id: SessionId) -
   claim is_sound(self, topology, prefix) and has_told(self, topology, prefix, id)
   claim @is_origin == old @is_origin and @is_cut == old @is_cut
   claim @choices == old @choices and @offers == old @offers
-  claim result == (not (old @is_waiting)[id] and @told(topology, prefix, id) != (old @heard)[id])
+  claim result == (not (old @is_waiting)[id] and @told(topology, prefix, id) != (old @messages)[id])
   claim @is_waiting == (old @is_waiting).with_item_at(id, result or (old @is_waiting)[id])
-  claim @heard == (old @heard).with_item_at(id, if result { none } else { (old @heard)[id] })
+  claim @messages == (old @messages).with_item_at(id, @messages[id])
 
-  if @is_waiting[id] or not @has_news(topology, prefix, id) { return false }
+  if is_hub(topology, topology.sessions[id].from) {
+    if @is_waiting[id] or not @has_news(topology, prefix, id) { return false }
+    @messages[id] = none
+  } else {
+    message = @told(topology, prefix, id)
+    if message == @messages[id] { return false }
+    @messages[id] = message
+    if @is_waiting[id] { return false }
+  }
 
-  @heard[id] = none
   @is_waiting[id] = true
   @waiting_count += 1
   true
@@ -465,16 +479,16 @@ fn State.speak(edit self, topology: Topology, prefix: addr.Net, id: SessionId) -
 
 fn State.has_news(self, topology: Topology, prefix: addr.Net, id: SessionId) -> Bool {
   proved require is_sound(self, topology, prefix)
-  claim result == (@told(topology, prefix, id) != @heard[id])
+  claim result == (@told(topology, prefix, id) != @messages[id])
 
   // No program can change a path, so there's no need to run one if the sender has left this one.
-  if @heard[id] is some(route)
+  if @messages[id] is some(route)
       and @choices[topology.sessions[id].from] is :learned(offer)
       and route.path[1..] != offer.route.path {
     return true
   }
 
-  @told(topology, prefix, id) != @heard[id]
+  @told(topology, prefix, id) != @messages[id]
 }
 
 // No network's choice has a path that contains that network, at any step.

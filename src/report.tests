@@ -318,6 +318,41 @@ test "leaks whose routes change in a cycle match the model's" with scenarios {
   }
 }
 
+// Adds 33 networks that reject every route, and links them to the even-numbered ones.
+fn add_crowd(edit worlds: List<World>, edit lines: List<Text>) {
+  size = worlds[0].size
+  for stub in size..size + 33 {
+    lines.push("network N{stub} \{ import \{ reject } }")
+    rule = Rule { test: :always, effects: [:reject], line: lines.size, source: "reject" }
+    for hub in 0..size by 2 { lines.push("link N{stub} to N{hub}") }
+    for edit world in worlds {
+      world.size += 1
+      world.turns.push(stub)
+      world.imports.push([rule])
+      world.exports.push([])
+      for hub in 0..size by 2 {
+        for link in [(stub, hub), (hub, stub)] { world.roles[link] = "" }
+      }
+    }
+  }
+}
+
+test "networks with hubs, whose messages are put off, match the model's" with scenarios {
+  set_time_limit(120s)
+  var reports = List<Text>()
+  scenarios.run(main.main, autostart: false, () => {
+    for seed in 0..60 {
+      var rng = random.new(seed), lines = List<Text>()
+      var (worlds, events) = random_scenario(edit rng, edit lines)
+      add_crowd(edit worlds, edit lines)
+      options = Options { is_brief: false, is_traced: seed % 2 == 0, only_changes: seed % 3 == 0 }
+      reports.push(check_report(lines, worlds, events, options))
+    }
+  })
+
+  expect reports.any(it => it.contains("oscillates")) and reports.any(it => it.contains("Leak"))
+}
+
 // `stet test --for` gives this one new seeds.
 test "reports match the model's with any options" (seed: Int, options: Options) with scenarios {
   set_time_limit(120s)
