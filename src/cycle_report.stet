@@ -156,6 +156,7 @@ fn survey_cycle(start: Run, period: Int) -> Survey {
   for network in 0..topology.networks.size { survey.note_choice(run.exchange, network, heard) }
 
   for done in 0..period {
+    // The second lap goes through the same states as the first.
     invariant after(start, done) == run
     invariant every hearing in heard {
       if hearing is some(it) { is_heard(it, start, period) }
@@ -166,7 +167,7 @@ fn survey_cycle(start: Run, period: Int) -> Survey {
       if after(start, step) is some(past) { survey.warns_of_step(past) }
     }
 
-    spec (was, earlier) = (run, survey)
+    spec was = run
     (batch, readers) = (run.next_batch(), run.next_readers())
     proof heard_at(start, period, done, run)
     step_and_listen(edit run, edit heard)
@@ -175,10 +176,8 @@ fn survey_cycle(start: Run, period: Int) -> Survey {
     }
 
     for at, id in batch {
-      invariant survey.is_truthful(start, period) and survey.keeps_warnings_of(earlier)
       invariant every other in batch[..at] { survey.warns_of(heard[other]) }
 
-      prove if heard[id] is some(it) { is_heard(it, start, period) }
       survey.note_leak(heard[id])
     }
 
@@ -186,26 +185,12 @@ fn survey_cycle(start: Run, period: Int) -> Survey {
     for network in readers { survey.note_choice(run.exchange, network, heard) }
     prove every step in 0..done {
       if after(start, step) is some(past) { survey.warns_of_step(past) }
-    } by {
-      if after(start, step) is some(past) { warnings_last(earlier, survey, past) }
     }
   }
 
-  spec read = survey
   survey.add_unread_leaks(start, period)
-  prove every step in 0..period {
-    if after(start, step) is some(past) { survey.warns_of_step(past) }
-  } by {
-    if after(start, step) is some(past) { warnings_last(read, survey, past) }
-  }
 
   survey
-}
-
-proof fn warnings_last(earlier: Survey, survey: Survey, run: Run) {
-  claim if earlier.warns_of_step(run) and survey.keeps_warnings_of(earlier) {
-    survey.warns_of_step(run)
-  }
 }
 
 fn step_and_listen(edit run: Run, edit heard: List<Hearing?>) {

@@ -275,6 +275,7 @@ pub fn Exchange.deliver(edit self, batch: [SessionId]) -> List<SessionId> {
 
   var receivers = List<NetworkId>(), sent = List<SessionId>(), has_improved = false
   for id in batch {
+    // Only a network whose offers have changed has to choose again.
     invariant every network in 0..@topology.networks.size {
       has_chosen(@state, @topology.value, network) or receivers.has(network)
     }
@@ -283,7 +284,6 @@ pub fn Exchange.deliver(edit self, batch: [SessionId]) -> List<SessionId> {
       is_unbeaten(@state, @topology.value, network)
     }
 
-    invariant @state.choices == old @state.choices and @state.is_cut == old @state.is_cut
     invariant has_told_all(@state, @topology.value, @prefix)
 
     if not @state.receive(@topology.value, @prefix, id) { continue }

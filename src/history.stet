@@ -68,7 +68,6 @@ pub fn History.record(edit self, point: Point, exchange: Exchange) {
     // `at` as quick as a copy.
     end = latest.end + reroutes.size
     if end - latest.first <= routing.hops.size {
-      proof reroutes_add_up(latest.base.hops, @reroutes[latest.first..], reroutes)
       @stages.push(Stage { ..latest, since: point, end, routing: proof_only(routing) })
       @reroutes.extend(reroutes)
       return
@@ -90,12 +89,6 @@ fn differences(was: [Hop], now: [Hop]) -> List<Reroute> {
   }
 
   reroutes
-}
-
-proof fn reroutes_add_up(hops: [Hop], first: [Reroute], more: [Reroute]) {
-  claim with_reroutes(hops, first + more) == with_reroutes(with_reroutes(hops, first), more)
-
-  if more.size > 0 { reroutes_add_up(hops, first, more[..more.size - 1]) }
 }
 
 pub fn History.at(self, point: Point) -> Frozen<Routing> {

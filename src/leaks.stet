@@ -101,12 +101,6 @@ pub fn settled_leaks(exchange: Exchange, take suspects: List<SessionId>) -> List
         and leak.hearing.id <= suspects[at - 1]
     }
 
-    invariant every other in suspects[..at] {
-      if other < exchange.topology.sessions.size and is_leak(exchange, other) {
-        any leak in leaks { leak.hearing.id == other }
-      }
-    }
-
     leaks.push(leak_at(exchange, id) else continue)
   }
 

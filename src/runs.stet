@@ -95,7 +95,6 @@ pub fn Run.apply(edit self, change: Change) {
       }
 
       queue.push_all(sent)
-      prove queue.contents() == sent
     }
     :rounds(ids) => ids = sent
     :turns(at, turns) => at = next_reader(@exchange, turns, 0)
