@@ -180,7 +180,8 @@ a run ends, how long it takes, or that it never crashes.
   admitted. The route given really is one of that leak's, with the clauses that acted on it. Leaks
   that end before things settle or cycle aren't looked for.
 - **Events.** Applying one changes the link, in both directions, or the origin that it names, and no
-  other. It delivers no message, and nobody loses an offer until the news is read.
+  other. It delivers no message, and nobody loses an offer until the news is read. A small event is
+  settled in place, and gets just the verdict that the full search would give.
 - **Packets.** At each network, a packet follows the settled choice for the longest prefix that
   contains its address and has a route there. One that leaves its sender arrives at an origin, and
   visits no network twice.
@@ -204,8 +205,9 @@ Where the proofs stop, so that these are only tested:
 - What each condition and action does, apart from matching a pattern. The proofs about policies take
   those as they're written.
 - Turning what was found into the report's text, and verdicts and expectations into the exit code.
-- In a cycle, gathering the choices and their clauses, that a leak's route is the first that
-  qualifies, what's said of a leak that's never read, and that it's the first and shortest cycle.
+- In a cycle, gathering the choices and their clauses, that nothing else is called a leak, that a
+  leak's route is the first that qualifies, which route a leak that's never read is shown with, and
+  that it's the first and shortest cycle.
 - Whose chosen paths a leak is on, and the reason given for passing over an offer.
 - That packets and expectations are judged by the choices of every overlapping prefix, as they were
   at the right point. Also that a failure lists its senders once each and in order, and that
@@ -219,6 +221,7 @@ The tests compare reports with a separate plain simulator's, on 1,500 random net
 with `--brief`, `--trace` and `--changes`. They compare every line below the one that states the
 order, cycles included, and try each network with `--max-steps`. Those networks have 3 to 6 members.
 Another 300 have 7, and leak an oscillating ring's routes to networks that filter them by path.
+In 60 more, some networks have over 32 neighbors, which changes when their messages are worked out.
 A script runs one of 75,000, and checks its exit code and that every network gets a route.
 
 Expectations are compared with a plain model's too, on 1,000 more random networks with nested
@@ -227,3 +230,10 @@ checks `expect * to reach 0.0.0.0/0` on 1,000 networks with 200 prefixes, which 
 
 Each of those random networks is also run with `--brief --changes`. Putting the changes into the first
 tables has to give back the whole `--brief` report, and each `before` line has to match the table.
+
+Time and memory are only tested. With `--changes`, an event costs about as much as it changes, except
+that `order turns` searches the networks for each turn. Scripts cut and restore each of 1,963 links
+under 200 prefixes, and withdraw a prefix in a full mesh of 250 networks. Each takes 4 to 10 seconds.
+For expectations, a prefix keeps one table of next hops, and then only the changes up to the points
+that are checked. A test counts what's kept. That sweep of links was measured at 7 MB, at 8 MB with
+one expectation, and at 41 MB with `always`.
