@@ -84,10 +84,11 @@ in `length`, and patterns don't see it.
 
 A network drops any path that contains itself. It chooses its own route if it originates the prefix,
 and otherwise the offer with the highest preference, then the shortest length, then the neighbor
-that's declared first. It tells each neighbor whenever what it exports to that neighbor changes.
+that's declared first. It tells each neighbor whenever what it exports to that neighbor changes. A
+prefix only competes with a shorter or a longer one for packets, and never when routes are chosen.
 
-A **leak** is a route learned from a peer or a provider, and announced to a peer or a provider.
-Once things settle, the report says whose paths take it:
+A **leak** is a route learned from a peer or a provider, and announced to a peer or a provider (types
+1 to 4 of RFC 7908). Once things settle, the report says whose paths take it:
 
     for this prefix, it's on the chosen path of Metro
 
@@ -143,13 +144,38 @@ reasons, unless `--brief` is given, and then its earlier choice. This is part of
         before, it chose [Backup Shop] (preference 200)
 
 The other forms are `before, it had no route` and `before, it was an origin`. A network whose choice
-is the same isn't listed, even if its other offers have changed. If no choice changes, the verdict is:
+ends up the same isn't listed, even if it left that choice for a while, or its other offers have
+changed. If no choice changes, the verdict is:
 
     192.0.2.0/24 settles after 2 steps, and no choice changes.
 
 Every settled verdict still lists all its leaks, even that one, since an event can start a leak
 without changing any choice. The rest of the report and the exit code are as they are without the
 option, and it combines with all the others.
+
+## Limits
+
+- A misspelt tag, a condition that can never hold, or a mistyped prefix in `not to reach` draws no
+  warning.
+- The order can hide an oscillation. A newer message replaces one that's still waiting on the same
+  link, so that every run has a verdict in the end. Because of that, `examples/disagree.routes`
+  settles with `--order queue`, and would oscillate if every message were delivered.
+- There's no limit on steps unless `--max-steps` sets one, and nothing is printed during a search. A
+  file of under a hundred networks can run for minutes, if it has several cycles of different lengths.
+- A repeat may not be noticed until about three times as many steps have run, so `--max-steps` can
+  give up on a run that has already repeated.
+- Without `--brief`, every step of a cycle is printed, however long it is. A ring of 1,001 networks
+  gives 470 MB.
+- Once a prefix has oscillated or been given up on, its remaining events are listed and not run, and
+  it stays unsettled for every later expectation. So an event can't show the cure for an oscillation.
+- A leak that passes on the way to a verdict isn't reported, even if it draws traffic for a while, so
+  the exit code can be 0. `--trace` shows its messages, but doesn't mark them.
+- A `to` link is never part of a leak. So none is reported if two networks that are joined by one
+  carry traffic from one provider to another.
+- `--changes` lists the old leaks again after every event, and doesn't mark which are new.
+- `always` shows only the first event that breaks it, so trying each link's failure finds one weak
+  link for each expectation.
+- A network with over 32 neighbors may run its export program twice for one message.
 
 ## What's proved, and what's tested
 
