@@ -1,7 +1,6 @@
 // These run the real main, on leaks whose route changes as a cycle goes round.
-import server/scenarios { run_command }
-import ./commands { expect_report }
-import ./main
+import server/scenarios
+import ./commands { expect_lines, expect_report }
 
 test "a leak isn't shown as rejected if a later route of it is admitted" with scenarios {
   input = """
@@ -325,13 +324,6 @@ test "each leak has its first admitted route, or else its first" with scenarios 
   expect_report("-", input, 3, expected)
 }
 
-fn expect_lines(input: Str, lines: Str) {
-  scenarios.run(main.main, autostart: false, () => {
-    result = run_command("-", input: input)
-    expect result.exit_code == 3 and result.stdout.contains("{lines}\n")
-  })
-}
-
 test "a leak that's never read has the first route that would be admitted" with scenarios {
   input = """
     network Home \{ originate ::/0 }
@@ -348,7 +340,7 @@ test "a leak that's never read has the first route that would be admitted" with 
         B would admit [L C A Home], but it's replaced before it's read
           L export: no clause applies
     """
-  expect_lines(input, expected)
+  _ = expect_lines("-", input, 3, expected)
 }
 
 test "a leak is shown as rejected if its only admissible route is never read" with scenarios {
@@ -365,5 +357,5 @@ test "a leak is shown as rejected if its only admissible route is never read" wi
       Leak: L passes a route from its peer A to its peer V
         V rejects [L A Home]
     """
-  expect_lines(input, expected)
+  _ = expect_lines("-", input, 3, expected)
 }

@@ -1,6 +1,6 @@
 // These run the real main. Most are the cases that came with the request for expectations.
-import server/scenarios { CommandResult, run_command }
-import ./main
+import server/scenarios
+import ./commands { expect_refusal, expect_report, run_parley }
 
 fn is_expectation(line: Str) -> Bool { line.starts_with("always ") or line.contains(" to reach ") }
 
@@ -8,14 +8,10 @@ fn is_expectation(line: Str) -> Bool { line.starts_with("always ") or line.conta
 // its expectations.
 fn expect_section(input: Str, exit_code: u8, section: Str, arguments: Str = "-") {
   bare = input.lines().map(line => if is_expectation(line) { "" } else { line })
-  scenarios.run(main.main, autostart: false, () => {
-    for option in ["", " --brief", " --trace"] {
-      above = run_command("{arguments}{option}", input: bare.join("\n")).stdout
-      result = run_command("{arguments}{option}", input: input)
-      expect result.stdout == "{above}\nExpectations:\n{section}\n"
-      expect result.exit_code == exit_code and result.stderr == ""
-    }
-  })
+  for option in ["", " --brief", " --trace"] {
+    above = run_parley("{arguments}{option}", bare.join("\n")).stdout
+    expect_report("{arguments}{option}", input, exit_code, "{above}\nExpectations:\n{section}")
+  }
 }
 
 test "a longer prefix draws packets away, even from a network that rejects it" with scenarios {
@@ -287,8 +283,5 @@ test "a sender that's listed twice is refused, and nothing is run" with scenario
     network B
     expect B, A, B to reach 10.0.0.0/8
     """
-  scenarios.run(main.main, autostart: false, () => {
-    expect run_command("-", input: input)
-      == CommandResult { exit_code: 2, stderr: "parley: -:4:14: B is already a sender\n" }
-  })
+  expect_refusal("-", input, "parley: -:4:14: B is already a sender")
 }

@@ -1,5 +1,6 @@
 // These tests run the real main on a simulated machine.
 import server/scenarios { CommandResult, run_command }
+import ./commands { expect_ending, expect_lines, expect_refusal, expect_report, run_parley }
 
 const tour: [u8] = embed "../examples/tour.routes"
 const tour_report: [u8] = embed "../examples/tour.out"
@@ -7,15 +8,6 @@ const disagree: [u8] = embed "../examples/disagree.routes"
 
 fn with_parley(scene: fn()) {
   scenarios.run(main, autostart: false, files: [("tour", tour), ("disagree", disagree)], scene)
-}
-
-// Expects this exit code, and this report below the line that states the order.
-fn expect_report(arguments: Str, input: Str, exit_code: u8, expected: Str) {
-  with_parley(() => {
-    result = run_command(arguments, input: input)
-    expect result.stdout.cut_text("\n\n").1 == "{expected}\n"
-    expect result.exit_code == exit_code and result.stderr == ""
-  })
 }
 
 test "a settled network's paths come with the clauses responsible" with scenarios {
@@ -52,6 +44,8 @@ test "ties, rival origins and rejections are explained" with scenarios {
       """,
     0,
     """
+      Order: queue (one message at a time, oldest first)
+
       ::/0 settles after 5 steps.
         Z originates it
         Y originates it
@@ -77,6 +71,8 @@ test "each prefix has its own verdict" with scenarios {
       """,
     4,
     """
+      Order: queue (one message at a time, oldest first)
+
       10.0.0.0/8 is undecided: after 1 step it hasn't settled or been seen to repeat.
 
       11.0.0.0/8 settles after 1 step.
@@ -87,13 +83,11 @@ test "each prefix has its own verdict" with scenarios {
 }
 
 test "bad input is refused before anything is printed" with scenarios {
+  input = "network A \{ originate ::/0 }\nlink A to B"
+  expect_refusal("-", input, "parley: -:2:11: there's no network called B")
+  expect_refusal("-", [0xff], "parley: -:1:1: unexpected character U+FFFD")
+  expect_refusal("missing", "", "parley: missing: no such file or folder")
   with_parley(() => {
-    expect run_command("-", input: "network A \{ originate ::/0 }\nlink A to B")
-      == CommandResult { exit_code: 2, stderr: "parley: -:2:11: there's no network called B\n" }
-    expect run_command("-", input: [0xff])
-      == CommandResult { exit_code: 2, stderr: "parley: -:1:1: unexpected character U+FFFD\n" }
-    expect run_command("missing")
-      == CommandResult { exit_code: 2, stderr: "parley: missing: no such file or folder\n" }
     expect run_command(each("", "tour --order any", "tour --max-steps -1")).exit_code == 2
   })
 }
@@ -106,6 +100,8 @@ test "a trace shows announcements, refusals and withdrawals in order" with scena
     link Home to A, B; link A to B
     """
   expected = """
+    Order: rounds (all waiting messages arrive at once)
+
     ::/0, step by step:
       Step 1
         Home -> A: announce [Home]
@@ -148,10 +144,7 @@ test "a choice in a cycle has the clauses of the offer that was read, not a late
 
       Waiting after step 2, and again after step 4:
     """
-  with_parley(() => {
-    result = run_command("- --order rounds", input: input)
-    expect result.exit_code == 3 and result.stdout.contains(expected)
-  })
+  _ = expect_lines("- --order rounds", input, 3, expected)
 }
 
 test "a route leaks only from a peer or a provider, to a peer or a provider" with scenarios {
@@ -162,10 +155,8 @@ test "a route leaks only from a peer or a provider, to a peer or a provider" wit
     network A \{ originate ::/0 }; network B; network C
     link A {source} B; link C {receiver} B
     """
-  with_parley(() => {
-    result = run_command("-", input: input)
-    expect result.stdout.count("Leak: ") == Int(is_leak) and Int(result.exit_code) == Int(is_leak)
-  })
+  result = run_parley("-", input)
+  expect result.stdout.count("Leak: ") == Int(is_leak) and Int(result.exit_code) == Int(is_leak)
 }
 
 test "a leak is reported even if its receiver rejects it" with scenarios {
@@ -180,12 +171,8 @@ test "a leak is reported even if its receiver rejects it" with scenarios {
         C rejects [B A] (tagged oops)
           B export, line 2: tag oops
           C import, line 3: if length > 1 then reject
-
     """
-  with_parley(() => {
-    result = run_command("-", input: input)
-    expect result.exit_code == 1 and result.stdout.ends_with(expected)
-  })
+  _ = expect_ending("-", input, 1, expected)
 }
 
 test "leaks that come and go in a cycle are reported once each" with scenarios {
@@ -194,12 +181,8 @@ test "leaks that come and go in a cycle are reported once each" with scenarios {
   expected = """
       Leak: A passes a route from its provider Home to its peer B
       Leak: B passes a route from its provider Home to its peer A
-
     """
-  with_parley(() => {
-    result = run_command("- --brief", input: input)
-    expect result.exit_code == 3 and result.stdout.ends_with("\n\n{expected}")
-  })
+  _ = expect_ending("- --brief", input, 3, "\n{expected}")
 }
 
 test "an origin can move, and only its own prefix is run again" with scenarios {
@@ -209,6 +192,8 @@ test "an origin can move, and only its own prefix is run again" with scenarios {
     then originate 10.0.0.0/8 at B
     """
   expected = """
+    Order: queue (one message at a time, oldest first)
+
     10.0.0.0/8 settles after 2 steps.
       A originates it
       B chooses [A]
@@ -233,18 +218,15 @@ test "an origin can move, and only its own prefix is run again" with scenarios {
 }
 
 test "an event waits for its prefix to settle" with scenarios {
-  with_parley(() => {
-    result = run_command("-", input: concat([disagree, "then cut A to B"]))
-    expect result.exit_code == 3
-    expect result.stdout.ends_with(
-      "\n\nNot reached, since it hasn't settled: cut A to B (line 11)\n"
-    )
-  })
+  input = disagree.utf8_lossy() + "then cut A to B"
+  _ = expect_ending("-", input, 3, "\nNot reached, since it hasn't settled: cut A to B (line 11)")
 }
 
 test "an event isn't run on a prefix that was given up on" with scenarios {
   input = "network A \{ originate ::/0 }; network B; link A to B; then cut A to B"
   expected = """
+    Order: queue (one message at a time, oldest first)
+
     ::/0 is undecided: after 1 step it hasn't settled or been seen to repeat.
 
     Not reached, since it hasn't settled: cut A to B (line 1)
@@ -256,12 +238,10 @@ test "an oscillation outranks giving up on another prefix" with scenarios {
   var input = disagree.utf8_lossy() + "network N0 \{ originate ::/0 }\n"
   for id in 1..10 { input += "network N{id}; link N{id} to N{id - 1}\n" }
 
-  with_parley(() => {
-    result = run_command("- --order rounds --max-steps 9", input: input)
-    expect result.stdout.contains("192.0.2.0/24 oscillates")
-      and result.stdout.contains("::/0 is undecided")
-    expect result.exit_code == 3
-  })
+  result = run_parley("- --order rounds --max-steps 9", input)
+  expect result.stdout.contains("192.0.2.0/24 oscillates")
+    and result.stdout.contains("::/0 is undecided")
+  expect result.exit_code == 3
 }
 
 test "a cycle's queue is shown oldest first, and not in declaration order" with scenarios {
@@ -283,10 +263,7 @@ test "a cycle's queue is shown oldest first, and not in declaration order" with 
       Step 12
         B -> C: announce [B Home]
     """
-  with_parley(() => {
-    result = run_command("-", input: input)
-    expect result.exit_code == 3 and result.stdout.contains(expected)
-  })
+  _ = expect_lines("-", input, 3, expected)
 }
 
 test "a leak whose path changes in a cycle is shown once, as it is at the start" with scenarios {
@@ -307,10 +284,7 @@ test "a leak whose path changes in a cycle is shown once, as it is at the start"
 
       Waiting after step 3, and again after step 5:
     """
-  with_parley(() => {
-    result = run_command("- --order rounds", input: input)
-    expect result.exit_code == 3 and result.stdout.contains(expected)
-  })
+  _ = expect_lines("- --order rounds", input, 3, expected)
 }
 
 test "a leak in a cycle is reported even if it's always replaced before it's read" with scenarios {
@@ -335,11 +309,8 @@ test "a leak in a cycle is reported even if it's always replaced before it's rea
     {if is_wary { "      A import, line 2: {filter}\n" } else { "" }}
       Waiting after step 22, and again after step 52:
     """
-  with_parley(() => {
-    result = run_command("-", input: input)
-    expect result.exit_code == 3 and result.stdout.contains(expected)
-    expect result.stdout.contains("    D -> A: announce [D B Home]\n    D -> B: ")
-  })
+  report = expect_lines("-", input, 3, expected)
+  expect report.contains("    D -> A: announce [D B Home]\n    D -> B: ")
 }
 
 test "a trace has the cycle's messages, even in a brief report" with scenarios {
@@ -351,21 +322,14 @@ test "a trace has the cycle's messages, even in a brief report" with scenarios {
         B -> A: announce [B A Home], dropped as a loop
         A now chooses [Home]
         B now chooses [Home]
-
     """
-  with_parley(() => {
-    result = run_command("disagree --brief --trace")
-    expect result.exit_code == 3 and result.stdout.ends_with(expected)
-    expect not result.stdout.contains("import, line")
-  })
+  report = expect_ending("- --brief --trace", disagree.utf8_lossy(), 3, expected)
+  expect not report.contains("import, line")
 }
 
 test "a comment can't hide the lines after a lone carriage return" with scenarios {
   input = "network A \{ originate ::/0 }  # café\rnetwork B; link A to B\r"
-  with_parley(() => {
-    expect run_command("-", input: input)
-      == CommandResult { exit_code: 2, stderr: "parley: -:1:37: unexpected character U+000D\n" }
-  })
+  expect_refusal("-", input, "parley: -:1:37: unexpected character U+000D")
 }
 
 test "a leak that starts partway through a cycle is shown with its first route" with scenarios {
@@ -384,11 +348,8 @@ test "a leak that starts partway through a cycle is shown with its first route" 
 
       Waiting after step 2, and again after step 5:
     """
-  with_parley(() => {
-    result = run_command("- --order rounds", input: input)
-    expect result.exit_code == 3 and result.stdout.contains(expected)
-    expect result.stdout.contains("    B -> A: announce [B C D Home]\n")
-  })
+  report = expect_lines("- --order rounds", input, 3, expected)
+  expect report.contains("    B -> A: announce [B C D Home]\n")
 }
 
 test "a withdrawal in a full mesh has every step counted" with scenarios {
@@ -402,6 +363,8 @@ test "a withdrawal in a full mesh has every step counted" with scenarios {
   }
 
   expected = """
+    Order: queue (one message at a time, oldest first)
+
     192.0.2.0/24 settles after 380 steps.
       N0 originates it{first}
 
