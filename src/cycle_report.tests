@@ -1,361 +1,46 @@
-// These run the real main, on leaks whose route changes as a cycle goes round.
+// A cycle's choices and messages. Its leaks are in cycle_leaks.tests.
 import server/scenarios
-import ./commands { expect_lines, expect_report }
+import ./commands { expect_lines }
 
-test "a leak isn't shown as rejected if a later route of it is admitted" with scenarios {
-  input = """
-    order turns A, B, C
-    link Home to A
-    link Home to B
-    link Home to C
-    link A to B
-    link B to C
-    link C to A
-    link L customer of A
-    link L customer of V
-    network Home \{
-      originate 192.0.2.0/24
-    }
-    network A \{
-      import \{
-        if path is [B Home] then prefer 200
-      }
-    }
-    network B \{
-      import \{
-        if path is [C Home] then prefer 200
-      }
-    }
-    network C \{
-      import \{
-        if path is [A Home] then prefer 200
-      }
-    }
-    network L \{
-    }
-    network V \{
-      import \{
-        if not path has B then reject
-      }
-    }
-    """
-  expected = """
-    Order: turns (each network in turn reads all its messages: A, B, C, Home, L, V)
-
-    192.0.2.0/24 oscillates: the whole state after step 8 comes back after step 30.
-      Home originates it
-      A keeps changing its mind
-        it chooses [B Home] (preference 200)
-          A import, line 15: if path is [B Home] then prefer 200
-        it chooses [Home]
-      B keeps changing its mind
-        it chooses [Home]
-        it chooses [C Home] (preference 200)
-          B import, line 20: if path is [C Home] then prefer 200
-      C keeps changing its mind
-        it chooses [A Home] (preference 200)
-          C import, line 25: if path is [A Home] then prefer 200
-        it chooses [Home]
-      L keeps changing its mind
-        it chooses [A Home]
-        it chooses [A B Home]
-      V keeps changing its mind
-        it has no route
-        it chooses [L A B Home]
-
-      Leak: L passes a route from its provider A to its provider V
-        V admits [L A B Home]
-          L export: no clause applies
-
-      Waiting after step 8, and again after step 30:
-        A -> Home: announce [A B Home]
-        A -> C: announce [A B Home]
-        A -> L: announce [A B Home]
-
-      The cycle:
-      Step 9
-        A -> C: announce [A B Home]
-        C now chooses [Home]
-      Step 10
-        A -> Home: announce [A B Home], dropped as a loop
-        C -> Home: announce [C Home], dropped as a loop
-      Step 11
-        A -> L: announce [A B Home]
-        L now chooses [A B Home]
-      Step 12
-        L -> V: announce [L A B Home]
-        V now chooses [L A B Home]
-      Step 13
-        C -> A: announce [C Home]
-        L -> A: announce [L A B Home], dropped as a loop
-      Step 14
-        C -> B: announce [C Home]
-        B now chooses [C Home] (preference 200)
-      Step 15
-        B -> C: announce [B C Home], dropped as a loop
-      Step 16
-        B -> Home: announce [B C Home], dropped as a loop
-      Step 17
-        V -> L: announce [V L A B Home], dropped as a loop
-      Step 18
-        B -> A: announce [B C Home]
-        A now chooses [Home]
-      Step 19
-        A -> B: announce [A Home]
-      Step 20
-        A -> C: announce [A Home]
-        C now chooses [A Home] (preference 200)
-      Step 21
-        A -> Home: announce [A Home], dropped as a loop
-        C -> Home: announce [C A Home], dropped as a loop
-      Step 22
-        A -> L: announce [A Home]
-        L now chooses [A Home]
-      Step 23
-        L -> V: announce [L A Home], rejected by line 32
-        V now has no route
-      Step 24
-        C -> A: announce [C A Home], dropped as a loop
-        L -> A: announce [L A Home], dropped as a loop
-      Step 25
-        C -> B: announce [C A Home]
-        B now chooses [Home]
-      Step 26
-        B -> C: announce [B Home]
-      Step 27
-        B -> Home: announce [B Home], dropped as a loop
-      Step 28
-        V -> L: withdraw
-      Step 29
-        B -> A: announce [B Home]
-        A now chooses [B Home] (preference 200)
-      Step 30
-        A -> B: announce [A B Home], dropped as a loop
-    """
-  expect_report("-", input, 3, expected)
-}
-
-test "each leak has its first admitted route, or else its first" with scenarios {
-  input = """
-    order turns A, B, C
-    link Home to A
-    link Home to B
-    link Home to C
-    link A to B
-    link B to C
-    link C to A
-    link L customer of A
-    link L customer of U
-    link L customer of V
-    link L customer of W
-    link L customer of X
-    network Home \{
-      originate 192.0.2.0/24
-    }
-    network A \{
-      import \{
-        if path is [B Home] then prefer 200
-      }
-    }
-    network B \{
-      import \{
-        if path is [C Home] then prefer 200
-      }
-    }
-    network C \{
-      import \{
-        if path is [A Home] then prefer 200
-      }
-    }
-    network L \{
-    }
-    network U \{
-      import \{
-        if path has B then reject
-      }
-    }
-    network V \{
-      import \{
-        if length <= 3 then reject
-      }
-    }
-    network W \{
-      import \{
-        if from customer then reject
-      }
-    }
-    network X \{
-    }
-    """
-  expected = """
-    Order: turns (each network in turn reads all its messages: A, B, C, Home, L, U, V, W, X)
-
-    192.0.2.0/24 oscillates: the whole state after step 14 comes back after step 42.
-      Home originates it
-      A keeps changing its mind
-        it chooses [B Home] (preference 200)
-          A import, line 18: if path is [B Home] then prefer 200
-        it chooses [Home]
-      B keeps changing its mind
-        it chooses [Home]
-        it chooses [C Home] (preference 200)
-          B import, line 23: if path is [C Home] then prefer 200
-      C keeps changing its mind
-        it chooses [Home]
-        it chooses [A Home] (preference 200)
-          C import, line 28: if path is [A Home] then prefer 200
-      L keeps changing its mind
-        it chooses [A B Home]
-        it chooses [A Home]
-      U keeps changing its mind
-        it chooses [L A Home]
-        it has no route
-      V keeps changing its mind
-        it has no route
-        it chooses [L A B Home]
-      W has no route
-      X keeps changing its mind
-        it chooses [L A Home]
-        it chooses [L A B Home]
-
-      Leak: L passes a route from its provider A to its provider U
-        U admits [L A Home]
-          L export: no clause applies
-      Leak: L passes a route from its provider A to its provider V
-        V admits [L A B Home]
-          L export: no clause applies
-      Leak: L passes a route from its provider A to its provider W
-        W rejects [L A Home]
-          L export: no clause applies
-          W import, line 45: if from customer then reject
-      Leak: L passes a route from its provider A to its provider X
-        X admits [L A Home]
-          L export: no clause applies
-
-      Waiting after step 14, and again after step 42:
-        C -> A: announce [C Home]
-        C -> B: announce [C Home]
-        L -> A: announce [L A B Home]
-        L -> U: announce [L A B Home]
-        L -> V: announce [L A B Home]
-        L -> W: announce [L A B Home]
-        L -> X: announce [L A B Home]
-
-      The cycle:
-      Step 15
-        L -> U: announce [L A B Home], rejected by line 35
-        U now has no route
-      Step 16
-        L -> V: announce [L A B Home]
-        V now chooses [L A B Home]
-      Step 17
-        L -> W: announce [L A B Home], rejected by line 45
-      Step 18
-        L -> X: announce [L A B Home]
-        X now chooses [L A B Home]
-      Step 19
-        C -> A: announce [C Home]
-        L -> A: announce [L A B Home], dropped as a loop
-      Step 20
-        C -> B: announce [C Home]
-        B now chooses [C Home] (preference 200)
-      Step 21
-        B -> C: announce [B C Home], dropped as a loop
-      Step 22
-        B -> Home: announce [B C Home], dropped as a loop
-      Step 23
-        U -> L: withdraw
-        V -> L: announce [V L A B Home], dropped as a loop
-        X -> L: announce [X L A B Home], dropped as a loop
-      Step 24
-        B -> A: announce [B C Home]
-        A now chooses [Home]
-      Step 25
-        A -> B: announce [A Home]
-      Step 26
-        A -> C: announce [A Home]
-        C now chooses [A Home] (preference 200)
-      Step 27
-        A -> Home: announce [A Home], dropped as a loop
-        C -> Home: announce [C A Home], dropped as a loop
-      Step 28
-        A -> L: announce [A Home]
-        L now chooses [A Home]
-      Step 29
-        L -> U: announce [L A Home]
-        U now chooses [L A Home]
-      Step 30
-        L -> V: announce [L A Home], rejected by line 40
-        V now has no route
-      Step 31
-        L -> W: announce [L A Home], rejected by line 45
-      Step 32
-        L -> X: announce [L A Home]
-        X now chooses [L A Home]
-      Step 33
-        C -> A: announce [C A Home], dropped as a loop
-        L -> A: announce [L A Home], dropped as a loop
-      Step 34
-        C -> B: announce [C A Home]
-        B now chooses [Home]
-      Step 35
-        B -> C: announce [B Home]
-      Step 36
-        B -> Home: announce [B Home], dropped as a loop
-      Step 37
-        U -> L: announce [U L A Home], dropped as a loop
-        V -> L: withdraw
-        X -> L: announce [X L A Home], dropped as a loop
-      Step 38
-        B -> A: announce [B Home]
-        A now chooses [B Home] (preference 200)
-      Step 39
-        A -> B: announce [A B Home], dropped as a loop
-      Step 40
-        A -> C: announce [A B Home]
-        C now chooses [Home]
-      Step 41
-        A -> Home: announce [A B Home], dropped as a loop
-        C -> Home: announce [C Home], dropped as a loop
-      Step 42
-        A -> L: announce [A B Home]
-        L now chooses [A B Home]
-    """
-  expect_report("-", input, 3, expected)
-}
-
-test "a leak that's never read has the first route that would be admitted" with scenarios {
+test "a choice in a cycle has the clauses of the offer that was read, not a later one"
+    with scenarios {
   input = """
     network Home \{ originate ::/0 }
-    network A \{ import \{ if from B then prefer 200 } }
-    network B \{ import \{ if from C then prefer 200; if length == 3 then reject } }
-    network C \{ import \{ if path is [A Home] or from L then prefer 200 } }
-    network L \{ import \{ if path has B then reject } }
-    network V \{ import \{ if not path has L then reject } }
-    link Home peer of A, B, C; link A peer of B, C; link B peer of C
-    link L peer of A, B, C; link V peer of B, C
+    network A \{ import \{ if from B then prefer 200 }; export \{ if from B and to C then tag far } }
+    network B \{ import \{ if from A then prefer 200 } }
+    network C \{ import \{ if tagged far then untag far } }
+    link Home to A, B; link A to B, C
     """
   expected = """
-      Leak: L passes a route from its peer C to its peer B
-        B would admit [L C A Home], but it's replaced before it's read
-          L export: no clause applies
+      C keeps changing its mind
+        it chooses [A Home]
+        it chooses [A B Home]
+          A export, line 2: if from B and to C then tag far
+          C import, line 4: if tagged far then untag far
+
+      Waiting after step 2, and again after step 4:
     """
-  _ = expect_lines("-", input, 3, expected)
+  _ = expect_lines("- --order rounds", input, 3, expected)
 }
 
-test "a leak is shown as rejected if its only admissible route is never read" with scenarios {
+test "a cycle's queue is shown oldest first, and not in declaration order" with scenarios {
   input = """
     network Home \{ originate ::/0 }
     network A \{ import \{ if path is [B Home] then prefer 200 } }
-    network B \{ import \{ if path is [C Home] then prefer 200 } }
     network C \{ import \{ if path is [A Home] then prefer 200 } }
-    network V \{ import \{ if not path has B then reject } }
-    network L \{ import \{ if length == 4 then reject } }
-    link Home peer of A, B, C; link A peer of B, C; link B peer of C; link L peer of A, C, V
+    network B \{ import \{ if path is [C Home] then prefer 200 } }
+    link Home to A, B, C; link A to B, C; link B to C
     """
   expected = """
-      Leak: L passes a route from its peer A to its peer V
-        V rejects [L A Home]
+      Waiting after step 11, and again after step 29:
+        B -> C: announce [B Home]
+        A -> Home: announce [A B Home]
+        A -> C: announce [A B Home]
+        A -> B: announce [A B Home]
+
+      The cycle:
+      Step 12
+        B -> C: announce [B Home]
     """
   _ = expect_lines("-", input, 3, expected)
 }

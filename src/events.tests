@@ -1,6 +1,79 @@
-// Runs the real main on a small sweep of every link, which came with the request to make one quick.
+// Which prefixes an event runs again, and what comes of it.
 import server/scenarios
-import ./commands { expect_report }
+import ./commands { expect_ending, expect_report }
+import ./samples
+
+test "an origin can move, and only its own prefix is run again" with scenarios {
+  input = """
+    network A \{ originate 10.0.0.0/8, 11.0.0.0/8 }; network B; link A to B
+    then withdraw 10.0.0.0/8 at A
+    then originate 10.0.0.0/8 at B
+    """
+  expected = """
+    Order: queue (one message at a time, oldest first)
+
+    10.0.0.0/8 settles after 2 steps.
+      A originates it
+      B chooses [A]
+
+    Then withdraw 10.0.0.0/8 at A (line 2)
+
+    10.0.0.0/8 settles after 2 steps.
+      A has no route
+      B has no route
+
+    Then originate 10.0.0.0/8 at B (line 3)
+
+    10.0.0.0/8 settles after 2 steps.
+      A chooses [B]
+      B originates it
+
+    11.0.0.0/8 settles after 2 steps.
+      A originates it
+      B chooses [A]
+    """
+  expect_report("-", input, 0, expected)
+}
+
+test "an event waits for its prefix to settle" with scenarios {
+  input = samples.disagree_example() + "then cut A to B"
+  _ = expect_ending("-", input, 3, "\nNot reached, since it hasn't settled: cut A to B (line 11)")
+}
+
+test "an event isn't run on a prefix that was given up on" with scenarios {
+  input = "network A \{ originate ::/0 }; network B; link A to B; then cut A to B"
+  expected = """
+    Order: queue (one message at a time, oldest first)
+
+    ::/0 is undecided: after 1 step it hasn't settled or been seen to repeat.
+
+    Not reached, since it hasn't settled: cut A to B (line 1)
+    """
+  expect_report("- --max-steps 1", input, 4, expected)
+}
+
+test "a withdrawal in a full mesh has every step counted" with scenarios {
+  var input = "network N0 \{ originate 192.0.2.0/24 }; then withdraw 192.0.2.0/24 at N0"
+  var first = "", last = "\n  N0 has no route"
+  for network in 1..20 {
+    input += "\nnetwork N{network}"
+    for other in 0..network { input += "; link N{network} to N{other}" }
+    first += "\n  N{network} chooses [N0]"
+    last += "\n  N{network} has no route"
+  }
+
+  expected = """
+    Order: queue (one message at a time, oldest first)
+
+    192.0.2.0/24 settles after 380 steps.
+      N0 originates it{first}
+
+    Then withdraw 192.0.2.0/24 at N0 (line 1)
+
+    192.0.2.0/24 settles after 5,320 steps.{last}
+    """
+  expect_report("- --brief", input, 0, expected)
+}
 
 test "each link is cut and restored in turn, with expectations among the events" with scenarios {
   input = """

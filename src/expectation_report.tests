@@ -1,4 +1,4 @@
-// These run the real main. Most are the cases that came with the request for expectations.
+// The report's section on expectations.
 import server/scenarios
 import ./commands { expect_refusal, expect_report, run_parley }
 

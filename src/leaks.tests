@@ -1,6 +1,34 @@
-// These run the real main, on cases that came with a report of misleading lines about leaks.
+// Leaks in a settled network. Those in a cycle are in cycle_leaks.tests.
 import server/scenarios
-import ./commands { expect_report }
+import ./commands { expect_ending, expect_report, run_parley }
+
+test "a route leaks only from a peer or a provider, to a peer or a provider" with scenarios {
+  source = each("customer of", "peer of", "provider of", "to")
+  receiver = each("customer of", "peer of", "provider of", "to")
+  is_leak = [source, receiver].all(link => link == "peer of" or link == "provider of")
+  input = """
+    network A \{ originate ::/0 }; network B; network C
+    link A {source} B; link C {receiver} B
+    """
+  result = run_parley("-", input)
+  expect result.stdout.count("Leak: ") == Int(is_leak) and Int(result.exit_code) == Int(is_leak)
+}
+
+test "a leak is reported even if its receiver rejects it" with scenarios {
+  input = """
+    network A \{ originate ::/0 }
+    network B \{ export \{ tag oops } }
+    network C \{ import \{ if length > 1 then reject } }
+    link B customer of A; link B peer of C
+    """
+  expected = """
+      Leak: B passes a route from its provider A to its peer C
+        C rejects [B A] (tagged oops)
+          B export, line 2: tag oops
+          C import, line 3: if length > 1 then reject
+    """
+  _ = expect_ending("-", input, 1, expected)
+}
 
 test "a packet can pass through a leaker that isn't on its sender's chosen path" with scenarios {
   input = """
@@ -195,4 +223,42 @@ test "an old leak is listed again, even if no choice changes" with scenarios {
         for this prefix, it's on the chosen path of V
     """
   expect_report("- --changes", input, 1, expected)
+}
+
+test "a leak is listed for as long as it lasts, even if no choice changes" with scenarios {
+  input = """
+    network Home \{ originate ::/0 }; network Mill; network Metro; network Idle
+    link Home to Metro; link Mill customer of Home, Metro; link Idle to Home, Metro
+    then cut Mill to Metro
+    then restore Mill to Metro
+    then cut Idle to Metro
+    """
+  expected = """
+    Order: rounds (all waiting messages arrive at once)
+
+    ::/0 settles after 2 steps.
+      Home originates it
+      Mill chooses [Home]
+      Metro chooses [Home]
+      Idle chooses [Home]
+
+      Leak: Mill passes a route from its provider Home to its provider Metro
+
+    Then cut Mill to Metro (line 3)
+
+    ::/0 settles after 1 step, and no choice changes.
+
+    Then restore Mill to Metro (line 4)
+
+    ::/0 settles after 1 step, and no choice changes.
+
+      Leak: Mill passes a route from its provider Home to its provider Metro
+
+    Then cut Idle to Metro (line 5)
+
+    ::/0 settles after 1 step, and no choice changes.
+
+      Leak: Mill passes a route from its provider Home to its provider Metro
+    """
+  expect_report("- --changes --brief --order rounds", input, 1, expected)
 }

@@ -11,6 +11,11 @@ pub const disagree = """
   link Home to A, B; link A to B
   """
 
+const disagree_file: [u8] = embed "../examples/disagree.routes"
+
+// The same networks with 192.0.2.0/24, in rounds, where they oscillate.
+pub fn disagree_example() -> Text { disagree_file.utf8_lossy() }
+
 // Returns the run of the prefix with this index, before its first step.
 pub fn start(text: Str, index: Size = 0) -> Run {
   scenario = parser.parse(text)
