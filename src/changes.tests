@@ -1,6 +1,7 @@
 // What --changes lists after an event.
 import server/scenarios
 import ./commands { expect_report }
+import ./samples
 
 test "a changed choice has its reasons, and then the earlier choice" with scenarios {
   input = """
@@ -124,29 +125,10 @@ test "leaks and expectations follow the changes in full" with scenarios {
 test "an oscillation after an event lists every network" with scenarios {
   input = """
     order queue
-    link Home to A
-    link Home to B
-    link Home to C
-    link A to B
-    link B to C
-    link C to A
+    {samples.ring_links}
     network Home \{
     }
-    network A \{
-      import \{
-        if path is [B Home] then prefer 200
-      }
-    }
-    network B \{
-      import \{
-        if path is [C Home] then prefer 200
-      }
-    }
-    network C \{
-      import \{
-        if path is [A Home] then prefer 200
-      }
-    }
+    {samples.ring_members()}
     network Far \{
       originate 192.0.2.0/24
     }

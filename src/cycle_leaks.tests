@@ -16,11 +16,8 @@ test "leaks that come and go in a cycle are reported once each" with scenarios {
 
 test "a leak whose path changes in a cycle is shown once, as it is at the start" with scenarios {
   input = """
-    network Home \{ originate ::/0 }
-    network A \{ import \{ if from B then prefer 200 } }
-    network B \{ import \{ if from A then prefer 200 } }
-    network C; network D
-    link Home to A, B; link A to B; link C customer of A, D
+    {samples.disagree}
+    network C; network D; link C customer of A, D
     """
   expected = """
         it chooses [C A Home]
@@ -84,32 +81,13 @@ test "a leak in a cycle is reported even if it's always replaced before it's rea
 test "a leak isn't shown as rejected if a later route of it is admitted" with scenarios {
   input = """
     order turns A, B, C
-    link Home to A
-    link Home to B
-    link Home to C
-    link A to B
-    link B to C
-    link C to A
+    {samples.ring_links}
     link L customer of A
     link L customer of V
     network Home \{
       originate 192.0.2.0/24
     }
-    network A \{
-      import \{
-        if path is [B Home] then prefer 200
-      }
-    }
-    network B \{
-      import \{
-        if path is [C Home] then prefer 200
-      }
-    }
-    network C \{
-      import \{
-        if path is [A Home] then prefer 200
-      }
-    }
+    {samples.ring_members()}
     network L \{
     }
     network V \{
@@ -217,12 +195,7 @@ test "a leak isn't shown as rejected if a later route of it is admitted" with sc
 test "each leak has its first admitted route, or else its first" with scenarios {
   input = """
     order turns A, B, C
-    link Home to A
-    link Home to B
-    link Home to C
-    link A to B
-    link B to C
-    link C to A
+    {samples.ring_links}
     link L customer of A
     link L customer of U
     link L customer of V
@@ -231,21 +204,7 @@ test "each leak has its first admitted route, or else its first" with scenarios 
     network Home \{
       originate 192.0.2.0/24
     }
-    network A \{
-      import \{
-        if path is [B Home] then prefer 200
-      }
-    }
-    network B \{
-      import \{
-        if path is [C Home] then prefer 200
-      }
-    }
-    network C \{
-      import \{
-        if path is [A Home] then prefer 200
-      }
-    }
+    {samples.ring_members()}
     network L \{
     }
     network U \{
@@ -425,9 +384,7 @@ test "a leak that's never read has the first route that would be admitted" with 
 test "a leak is shown as rejected if its only admissible route is never read" with scenarios {
   input = """
     network Home \{ originate ::/0 }
-    network A \{ import \{ if path is [B Home] then prefer 200 } }
-    network B \{ import \{ if path is [C Home] then prefer 200 } }
-    network C \{ import \{ if path is [A Home] then prefer 200 } }
+    {samples.ring_members()}
     network V \{ import \{ if not path has B then reject } }
     network L \{ import \{ if length == 4 then reject } }
     link Home peer of A, B, C; link A peer of B, C; link B peer of C; link L peer of A, C, V

@@ -1,6 +1,7 @@
 // A cycle's choices and messages. Its leaks are in cycle_leaks.tests.
 import server/scenarios
 import ./commands { expect_lines }
+import ./samples
 
 test "a choice in a cycle has the clauses of the offer that was read, not a later one"
     with scenarios {
@@ -26,10 +27,8 @@ test "a choice in a cycle has the clauses of the offer that was read, not a late
 test "a cycle's queue is shown oldest first, and not in declaration order" with scenarios {
   input = """
     network Home \{ originate ::/0 }
-    network A \{ import \{ if path is [B Home] then prefer 200 } }
-    network C \{ import \{ if path is [A Home] then prefer 200 } }
-    network B \{ import \{ if path is [C Home] then prefer 200 } }
-    link Home to A, B, C; link A to B, C; link B to C
+    {samples.ring_members("A C B")}
+    {samples.ring_links}
     """
   expected = """
       Waiting after step 11, and again after step 29:

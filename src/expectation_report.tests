@@ -1,6 +1,7 @@
 // The report's section on expectations.
 import server/scenarios
 import ./commands { expect_refusal, expect_report, run_parley }
+import ./samples
 
 fn is_expectation(line: Str) -> Bool { line.starts_with("always ") or line.contains(" to reach ") }
 
@@ -213,30 +214,11 @@ test "an oscillation makes unknown only the expectations that it overlaps, from 
     with scenarios {
   input = """
     order queue
-    link Home to A
-    link Home to B
-    link Home to C
-    link A to B
-    link B to C
-    link C to A
+    {samples.ring_links}
     network Home \{
       originate 10.0.0.0/22
     }
-    network A \{
-      import \{
-        if prefix is 10.0.1.0/24 and path is [B Home] then prefer 200
-      }
-    }
-    network B \{
-      import \{
-        if prefix is 10.0.1.0/24 and path is [C Home] then prefer 200
-      }
-    }
-    network C \{
-      import \{
-        if prefix is 10.0.1.0/24 and path is [A Home] then prefer 200
-      }
-    }
+    {samples.ring_members(only_for: "10.0.1.0/24")}
     expect * to reach 10.0.0.0/22 at Home
     always expect A to reach 10.0.0.0/22
     then originate 10.0.1.0/24 at Home

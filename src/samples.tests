@@ -16,6 +16,31 @@ const disagree_file: [u8] = embed "../examples/disagree.routes"
 // The same networks with 192.0.2.0/24, in rounds, where they oscillate.
 pub fn disagree_example() -> Text { disagree_file.utf8_lossy() }
 
+// The links of a ring of A, B and C around Home, on six lines.
+pub const ring_links = """
+  link Home to A
+  link Home to B
+  link Home to C
+  link A to B
+  link B to C
+  link C to A
+  """
+
+// Declares the ring's members in this order, on five lines each. Each would rather reach Home
+// through the next, for any prefix or `only_for` one, so they never settle.
+pub fn ring_members(order: Str = "A B C", only_for: Str? = none) -> Text {
+  next = Map.of_pairs([("A", "B"), ("B", "C"), ("C", "A")])
+  guard: Text = if only_for is some(prefix) { "prefix is {prefix} and " } else { "" }
+  members = order.words().map(name => """
+    network {name} \{
+      import \{
+        if {guard}path is [{next[name]} Home] then prefer 200
+      }
+    }
+    """)
+  members.join("\n")
+}
+
 // Returns the run of the prefix with this index, before its first step.
 pub fn start(text: Str, index: Size = 0) -> Run {
   scenario = parser.parse(text)
