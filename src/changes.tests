@@ -409,3 +409,63 @@ test "a trace has every message, even if no choice changes" with scenarios {
     """
   expect_report("- --brief --trace --changes", input, 0, expected)
 }
+
+// Returns a line for each of a hub's spokes from this number on, with its name in place of `S#`.
+fn for_spokes(first: Int, line: Str) -> Text {
+  List.filled_by(31 - first, at => line.replace("S#", "S{first + at}")).join("\n")
+}
+
+test "a hub's changes reach each of its 33 neighbors, as its policy allows" with scenarios {
+  input = """
+    order queue
+    link Home to A
+    link Home to Hub
+    link A to Hub
+    {for_spokes(0, "link S# to Hub")}
+    network Home \{
+      originate 192.0.2.0/24
+    }
+    network A \{
+    }
+    network Hub \{
+      import \{
+        if from A then prefer 200
+      }
+      export \{
+        if to S0 and from A then reject
+      }
+    }
+    {for_spokes(0, "network S# \{\n}")}
+    then cut A to Hub
+    then restore A to Hub
+    """
+  expected = """
+    Order: queue (one message at a time, oldest first)
+
+    192.0.2.0/24 settles after 67 steps.
+      Home originates it
+      A chooses [Home]
+      Hub chooses [A Home] (preference 200)
+      S0 has no route
+    {for_spokes(1, "  S# chooses [Hub A Home]")}
+
+    Then cut A to Hub (line 111)
+
+    192.0.2.0/24 settles after 65 steps.
+      Hub chooses [Home]
+        before, it chose [A Home] (preference 200)
+      S0 chooses [Hub Home]
+        before, it had no route
+    {for_spokes(1, "  S# chooses [Hub Home]\n    before, it chose [Hub A Home]")}
+
+    Then restore A to Hub (line 112)
+
+    192.0.2.0/24 settles after 65 steps.
+      Hub chooses [A Home] (preference 200)
+        before, it chose [Home]
+      S0 has no route
+        before, it chose [Hub Home]
+    {for_spokes(1, "  S# chooses [Hub A Home]\n    before, it chose [Hub Home]")}
+    """
+  expect_report("- --brief --changes", input, 0, expected)
+}

@@ -395,3 +395,149 @@ test "a leak is shown as rejected if its only admissible route is never read" wi
     """
   _ = expect_lines("-", input, 3, expected)
 }
+
+test "a leak that's never read is listed after one that is, in a full report" with scenarios {
+  input = """
+    order queue
+    link Home to A
+    link Home to B
+    link Home to C
+    link A to B
+    link A to C
+    link C to B
+    link C to D
+    link D peer of A
+    link D peer of B
+    network Home \{
+      originate 192.0.2.0/24
+    }
+    network A \{
+      import \{
+        if from B then prefer 200
+      }
+    }
+    network B \{
+      import \{
+        if from D then prefer 200
+      }
+    }
+    network C \{
+      import \{
+        if path is [B Home] then prefer 200
+      }
+    }
+    network D \{
+    }
+    """
+  expected = """
+    Order: queue (one message at a time, oldest first)
+
+    192.0.2.0/24 oscillates: the whole state after step 22 comes back after step 52.
+      Home originates it
+      A keeps changing its mind
+        it chooses [B Home] (preference 200)
+          A import, line 16: if from B then prefer 200
+        it chooses [Home]
+      B keeps changing its mind
+        it chooses [D A Home] (preference 200)
+          B import, line 21: if from D then prefer 200
+        it chooses [Home]
+      C keeps changing its mind
+        it chooses [B Home] (preference 200)
+          C import, line 26: if path is [B Home] then prefer 200
+        it chooses [Home]
+      D keeps changing its mind
+        it chooses [B Home]
+        it chooses [A B Home]
+        it chooses [A Home]
+
+      Leak: D passes a route from its peer A to its peer B
+        B admits [D A Home] (preference 200)
+          D export: no clause applies
+          B import, line 21: if from D then prefer 200
+      Leak: D passes a route from its peer B to its peer A
+        A would admit [D B Home], but it's replaced before it's read
+          D export: no clause applies
+
+      Waiting after step 22, and again after step 52:
+        B -> Home: announce [B D A Home]
+        B -> A: announce [B D A Home]
+        B -> C: announce [B D A Home]
+        B -> D: announce [B D A Home]
+        D -> A: announce [D B Home]
+        D -> B: announce [D B Home]
+        D -> C: announce [D B Home]
+
+      The cycle:
+      Step 23
+        B -> Home: announce [B D A Home], dropped as a loop
+      Step 24
+        B -> A: announce [B D A Home], dropped as a loop
+        A now chooses [Home]
+      Step 25
+        B -> C: announce [B D A Home]
+        C now chooses [Home]
+      Step 26
+        B -> D: announce [B D A Home], dropped as a loop
+        D now chooses [A B Home]
+      Step 27
+        D -> A: announce [D A B Home], dropped as a loop
+      Step 28
+        D -> B: announce [D A B Home], dropped as a loop
+        B now chooses [Home]
+      Step 29
+        D -> C: announce [D A B Home]
+      Step 30
+        A -> Home: announce [A Home], dropped as a loop
+      Step 31
+        A -> B: announce [A Home]
+      Step 32
+        A -> C: announce [A Home]
+      Step 33
+        A -> D: announce [A Home]
+        D now chooses [A Home]
+      Step 34
+        C -> Home: announce [C Home], dropped as a loop
+      Step 35
+        C -> A: announce [C Home]
+      Step 36
+        C -> B: announce [C Home]
+      Step 37
+        C -> D: announce [C Home]
+      Step 38
+        B -> Home: announce [B Home], dropped as a loop
+      Step 39
+        B -> A: announce [B Home]
+        A now chooses [B Home] (preference 200)
+      Step 40
+        B -> C: announce [B Home]
+        C now chooses [B Home] (preference 200)
+      Step 41
+        B -> D: announce [B Home]
+      Step 42
+        D -> A: announce [D A Home], dropped as a loop
+      Step 43
+        D -> B: announce [D A Home]
+        B now chooses [D A Home] (preference 200)
+      Step 44
+        D -> C: announce [D A Home]
+      Step 45
+        A -> Home: announce [A B Home], dropped as a loop
+      Step 46
+        A -> B: announce [A B Home], dropped as a loop
+      Step 47
+        A -> C: announce [A B Home]
+      Step 48
+        A -> D: announce [A B Home]
+        D now chooses [B Home]
+      Step 49
+        C -> Home: announce [C B Home], dropped as a loop
+      Step 50
+        C -> A: announce [C B Home]
+      Step 51
+        C -> B: announce [C B Home], dropped as a loop
+      Step 52
+        C -> D: announce [C B Home]
+    """
+  expect_report("-", input, 3, expected)
+}

@@ -267,3 +267,36 @@ test "a sender that's listed twice is refused, and nothing is run" with scenario
     """
   expect_refusal("-", input, "parley: -:4:14: B is already a sender")
 }
+
+test "giving up after an event makes only the later expectations unknown" with scenarios {
+  input = """
+    network A \{ originate 192.0.2.0/24 }; network B; network C; network D; network E
+    link A to B; link C to D, E
+    expect B to reach 192.0.2.0/24 at A
+    then originate 192.0.2.0/24 at C
+    expect B to reach 192.0.2.0/24 at A
+    then cut A to B
+    """
+  expected = """
+    Order: queue (one message at a time, oldest first)
+
+    192.0.2.0/24 settles after 2 steps.
+      A originates it
+      B chooses [A]
+      C has no route
+      D has no route
+      E has no route
+
+    Then originate 192.0.2.0/24 at C (line 4)
+
+    192.0.2.0/24 is undecided: after 2 steps it hasn't settled or been seen to repeat.
+
+    Not reached, since it hasn't settled: cut A to B (line 6)
+
+    Expectations:
+      Line 3 holds: expect B to reach 192.0.2.0/24 at A
+      Line 5 is unknown: expect B to reach 192.0.2.0/24 at A
+        192.0.2.0/24 hasn't settled
+    """
+  expect_report("- --brief --max-steps 2", input, 4, expected)
+}

@@ -262,3 +262,137 @@ test "a leak is listed for as long as it lasts, even if no choice changes" with 
     """
   expect_report("- --changes --brief --order rounds", input, 1, expected)
 }
+
+test "events end a leak, start it again and change its source" with scenarios {
+  input = """
+    order turns Metro, Mill
+    link Home to Metro
+    link Home customer of Up
+    link Mill customer of Home
+    link Mill customer of Up
+    link Mill customer of Metro
+    network Home \{
+      originate 192.0.2.0/24
+    }
+    network Up \{
+    }
+    network Mill \{
+    }
+    network Metro \{
+    }
+    then cut Mill to Metro
+    then restore Mill to Metro
+    then cut Mill to Home
+    """
+  expected = """
+    Order: turns (each network in turn reads all its messages: Metro, Mill, Home, Up)
+
+    192.0.2.0/24 settles after 7 steps.
+      Home originates it
+      Up chooses [Home]
+      Mill chooses [Home]
+      Metro chooses [Home]
+
+      Leak: Mill passes a route from its provider Home to its provider Up
+      Leak: Mill passes a route from its provider Home to its provider Metro
+
+    Then cut Mill to Metro (line 16)
+
+    192.0.2.0/24 settles after 2 steps, and no choice changes.
+
+      Leak: Mill passes a route from its provider Home to its provider Up
+
+    Then restore Mill to Metro (line 17)
+
+    192.0.2.0/24 settles after 2 steps, and no choice changes.
+
+      Leak: Mill passes a route from its provider Home to its provider Up
+      Leak: Mill passes a route from its provider Home to its provider Metro
+
+    Then cut Mill to Home (line 18)
+
+    192.0.2.0/24 settles after 4 steps.
+      Mill chooses [Up Home]
+        before, it chose [Home]
+
+      Leak: Mill passes a route from its provider Up to its provider Metro
+    """
+  expect_report("- --brief --changes", input, 1, expected)
+}
+
+test "a leak that passes before things settle isn't reported" with scenarios {
+  input = """
+    order rounds
+    link Home peer of L
+    link Home customer of C
+    link C customer of L
+    link L customer of V
+    link M to V
+    link M customer of W
+    network Home \{
+      originate 192.0.2.0/24
+    }
+    network C \{
+    }
+    network V \{
+    }
+    network L \{
+      import \{
+        if from customer then prefer 200
+      }
+    }
+    network M \{
+    }
+    network W \{
+    }
+    """
+  expected = """
+    Order: rounds (all waiting messages arrive at once)
+
+    192.0.2.0/24, step by step:
+      Step 1
+        Home -> C: announce [Home]
+        Home -> L: announce [Home]
+        C now chooses [Home]
+        L now chooses [Home]
+      Step 2
+        C -> Home: announce [C Home], dropped as a loop
+        C -> L: announce [C Home]
+        L -> Home: announce [L Home], dropped as a loop
+        L -> C: announce [L Home]
+        L -> V: announce [L Home]
+        V now chooses [L Home]
+        L now chooses [C Home] (preference 200)
+      Step 3
+        V -> L: announce [V L Home], dropped as a loop
+        V -> M: announce [V L Home]
+        L -> Home: announce [L C Home], dropped as a loop
+        L -> C: announce [L C Home], dropped as a loop
+        L -> V: announce [L C Home]
+        V now chooses [L C Home]
+        M now chooses [V L Home]
+      Step 4
+        V -> L: announce [V L C Home], dropped as a loop
+        V -> M: announce [V L C Home]
+        M -> V: announce [M V L Home], dropped as a loop
+        M -> W: announce [M V L Home]
+        M now chooses [V L C Home]
+        W now chooses [M V L Home]
+      Step 5
+        M -> V: announce [M V L C Home], dropped as a loop
+        M -> W: announce [M V L C Home]
+        W -> M: announce [W M V L Home], dropped as a loop
+        W now chooses [M V L C Home]
+      Step 6
+        W -> M: announce [W M V L C Home], dropped as a loop
+
+    192.0.2.0/24 settles after 6 steps.
+      Home originates it
+      C chooses [Home]
+      V chooses [L C Home]
+      L chooses [C Home] (preference 200)
+      M chooses [V L C Home]
+      W chooses [M V L C Home]
+    """
+  expect_report("- --brief --trace", input, 0, expected)
+}

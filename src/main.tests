@@ -83,3 +83,12 @@ test "a comment can't hide the lines after a lone carriage return" with scenario
   input = "network A \{ originate ::/0 }  # café\rnetwork B; link A to B\r"
   expect_refusal("-", input, "parley: -:1:37: unexpected character U+000D")
 }
+
+test "a link can't be cut twice, even from its other end" with scenarios {
+  input = """
+    network A \{ originate 192.0.2.0/24 }; network B; link A to B
+    then cut A to B
+    then cut B to A
+    """
+  expect_refusal("-", input, "parley: -:3:6: can't cut B to A: that link is already cut")
+}
