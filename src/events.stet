@@ -1,15 +1,10 @@
-// Finds the verdict after an event, and what it has changed. Most events only reach a few networks,
-// and those mustn't cost a copy or a search of the whole state.
+// Works out what an event has changed, by looking only where it has reached.
 import ./decision { Choice }
 import ./exchange { Exchange }
-import ./leaks { has_every_leak }
+import ./leaks { Leak, has_every_leak }
 import ./routes { NetworkId }
-import ./runs { Run }
 import ./scenario { Change }
 import ./topology { Session, SessionId, is_ascending }
-import ./verdicts {
-  Verdict, decide, is_consistent, is_true_of, settle_quickly, settling_is_the_verdict,
-}
 
 // A network whose choice has changed.
 pub data Shift { network: NetworkId, earlier: Choice }
@@ -28,81 +23,52 @@ pub spec fn are_the_shifts(shifts: [Shift], earlier: [Choice], now: [Choice]) ->
     }
 }
 
-pub fn restarted(take run: Run, change: Change) -> Run {
-  run.apply(change)
-  run
-}
-
-// Replaces the `verdict` with the one after the event. `before` is a copy of its settled run.
-// Returns the shifts, and whether it settled quickly.
-pub fn decide_after(
-  edit verdict: Verdict,
-  before: Run,
-  change: Change,
-  max_steps: Int?,
-) -> (List<Shift>, Bool) {
-  proved require verdict.run == before
-
-  // Whichever way it's found, it's the verdict of the full search.
-  claim if decide(restarted(before, change), max_steps) returns search { verdict == search }
-  claim is_true_of(verdict, restarted(before, change), max_steps) and is_consistent(verdict)
-  claim are_the_shifts(result.0, before.exchange.state.choices, verdict.run.exchange.state.choices)
-
-  var suspects: List<NetworkId> = if change is :origin(network, _, _) { [network] } else { [] }
-  verdict.run.apply(change)
-  spec start = verdict.run
-  quick_steps = settle_quickly(edit verdict.run, max_steps, edit suspects)
-  if quick_steps is some(steps) {
-    verdict.outcome = :settles
-    verdict.steps = steps
-    proof settling_is_the_verdict(start, max_steps, steps)
-  } else {
-    verdict.run = restarted(before, change)
-    verdict = decide(verdict.run, max_steps)
-    suspects = List.filled_by(before.exchange.state.choices.size, network => network)
+// Only looks at the networks that the event has `reached`, which can be in any order.
+pub fn shifts_among(
+  take reached: List<NetworkId>,
+  earlier: [Choice],
+  exchange: Exchange,
+) -> List<Shift> {
+  proved require earlier.size == exchange.state.choices.size
+  proved require every network, choice in exchange.state.choices {
+    choice == earlier[network] or reached.has(network)
   }
 
-  shifts = shifts_among(suspects, before.exchange.state.choices, verdict.run.exchange.state.choices)
-  (shifts, quick_steps is not none)
-}
+  claim are_the_shifts(result, earlier, exchange.state.choices)
 
-fn shifts_among(take suspects: List<NetworkId>, earlier: [Choice], now: [Choice]) -> List<Shift> {
-  proved require earlier.size == now.size
-  proved require every network, choice in now {
-    choice == earlier[network] or suspects.has(network)
-  }
-
-  claim are_the_shifts(result, earlier, now)
-
-  suspects.retain(network => now[network] != earlier[network])
-  suspects.sort()
-  suspects.dedup()
-  prove every network, choice in now { choice == earlier[network] or suspects.has(network) }
-  shifts = suspects.map(network => Shift { network, earlier: earlier[network] })
-  prove every at, network in suspects { shifts[at].network == network }
-  prove every network in suspects {
+  now = exchange.state.choices
+  reached.retain(network => now[network] != earlier[network])
+  reached.sort()
+  reached.dedup()
+  prove every network, choice in now { choice == earlier[network] or reached.has(network) }
+  shifts = reached.map(network => Shift { network, earlier: earlier[network] })
+  prove every at, network in reached { shifts[at].network == network }
+  prove every network in reached {
     any shift in shifts { shift.network == network }
   }
 
   shifts
 }
 
-// Adds the sessions on which an event may have started a leak.
-pub fn add_suspects(
-  edit suspects: List<SessionId>,
+// Returns the sessions that may have a leak after an event: those that had one, and those on which
+// the event may have started one.
+pub fn leak_candidates(
+  earlier: [Leak],
   now: Exchange,
   change: Change,
   shifts: [Shift],
-) {
-  claim every id in old suspects { suspects.has(id) }
+) -> List<SessionId> {
+  claim every leak in earlier { result.has(leak.hearing.id) }
   claim every id, session in now.topology.sessions {
     if is_link_of(change, session) or any shift in shifts { shift.network == session.from } {
-      suspects.has(id)
+      result.has(id)
     }
   }
 
-  if change is :link(a, b, _) { suspects.extend(now.topology.value.sessions_of_link(a, b)) }
-  for shift in shifts { suspects.extend(now.topology.outgoing[shift.network]) }
+  var candidates = earlier.map(leak => leak.hearing.id)
+  if change is :link(a, b, _) { candidates.extend(now.topology.value.sessions_of_link(a, b)) }
+  for shift in shifts { candidates.extend(now.topology.outgoing[shift.network]) }
+  candidates
 }
 
 spec fn is_link_of(change: Change, session: Session) -> Bool {
@@ -111,15 +77,15 @@ spec fn is_link_of(change: Change, session: Session) -> Bool {
 }
 
 // A leak can only start where an event has changed the link or the sender's choice.
-pub proof fn no_leak_escapes(was: Exchange, now: Exchange, suspects: [SessionId]) {
+pub proof fn no_leak_escapes(was: Exchange, now: Exchange, candidates: [SessionId]) {
   require now.topology == was.topology
     and now.prefix == was.prefix
-    and has_every_leak(suspects, was)
+    and has_every_leak(candidates, was)
   require every id, session in now.topology.sessions {
-    suspects.has(id)
+    candidates.has(id)
       or (now.state.is_cut[id] == was.state.is_cut[id]
         and now.state.choices[session.from] == was.state.choices[session.from])
   }
 
-  claim has_every_leak(suspects, now)
+  claim has_every_leak(candidates, now)
 }

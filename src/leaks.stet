@@ -76,35 +76,35 @@ pub spec fn is_found_at(leak: Leak, exchange: Exchange, id: SessionId) -> Bool {
     and leak.hearing.source == leak.source
 }
 
-pub spec fn has_every_leak(suspects: [SessionId], exchange: Exchange) -> Bool {
+pub spec fn has_every_leak(candidates: [SessionId], exchange: Exchange) -> Bool {
   every id in 0..exchange.topology.sessions.size {
-    if is_leak(exchange, id) { suspects.has(id) }
+    if is_leak(exchange, id) { candidates.has(id) }
   }
 }
 
-// Only looks at the `suspects`, which can be in any order.
-pub fn settled_leaks(exchange: Exchange, take suspects: List<SessionId>) -> List<Leak> {
+// Only looks at the `candidates`, which can be in any order.
+pub fn settled_leaks(exchange: Exchange, take candidates: List<SessionId>) -> List<Leak> {
   proved require exchange.is_settled()
-  proved require has_every_leak(suspects, exchange)
+  proved require has_every_leak(candidates, exchange)
   claim are_the_leaks(result, exchange)
 
-  suspects.sort()
-  suspects.dedup()
-  prove is_ascending(suspects)
-  prove has_every_leak(suspects, exchange)
+  candidates.sort()
+  candidates.dedup()
+  prove is_ascending(candidates)
+  prove has_every_leak(candidates, exchange)
   var leaks = List<Leak>()
-  for at, id in suspects {
+  for at, id in candidates {
     invariant is_ascending(leaks.map(leak => leak.hearing.id))
     invariant every leak in leaks {
       is_found_at(leak, exchange, leak.hearing.id)
         and at > 0
-        and leak.hearing.id <= suspects[at - 1]
+        and leak.hearing.id <= candidates[at - 1]
     }
 
     leaks.push(leak_at(exchange, id) else continue)
   }
 
-  prove every id in suspects {
+  prove every id in candidates {
     if id < exchange.topology.sessions.size and is_leak(exchange, id) {
       any leak in leaks { leak.hearing.id == id }
     }

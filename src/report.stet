@@ -2,18 +2,18 @@
 import addr
 import system { Stdout }
 import ./cycle_report
-import ./events { Shift, are_the_shifts, restarted }
+import ./events { Shift, are_the_shifts }
 import ./exchange { Exchange }
 import ./expectation_report
 import ./expectations
 import ./history { History }
-import ./leaks { are_the_leaks, has_every_leak, is_leak, print_leaks, settled_leaks }
+import ./leaks { are_the_leaks, is_leak, print_leaks }
+import ./progress { Progress, restarted }
 import ./runs { Run }
 import ./scenario { Change, Point, Scenario }
 import ./settled_report
-import ./topology { SessionId }
 import ./trace
-import ./verdicts { Verdict, after, is_consistent }
+import ./verdicts
 
 pub data Settings { is_brief: Bool, is_traced: Bool, only_changes: Bool, max_steps: Int? }
 
@@ -30,19 +30,6 @@ fn worse(a: Finding, b: Finding) -> Finding {
   if Int(a) > Int(b) { a } else { b }
 }
 
-// How far one prefix has got.
-data Progress {
-  verdict: Verdict,  // the latest
-  twin: Run,  // a copy of its run, which stays behind while the next is searched for
-  suspects: List<SessionId>,  // no other session has a leak
-}
-
-spec fn is_up_to_date(progress: Progress) -> Bool {
-  is_consistent(progress.verdict)
-    and progress.twin == progress.verdict.run
-    and has_every_leak(progress.suspects, progress.twin.exchange)
-}
-
 // It can't see a clock, a random number or a file, so a scenario always gives the same report.
 pub fn run(scenario: Scenario, settings: Settings) -> Finding uses Console, Stdout {
   // A search may go on until it's interrupted, so all that's been printed is written out first.
@@ -50,7 +37,7 @@ pub fn run(scenario: Scenario, settings: Settings) -> Finding uses Console, Stdo
     after Console.print(_) returned _ { Stdout.flush called }
   }
 
-  claim before events.decide_after(_, _, _, _) {
+  claim before Progress.apply(_, _) {
     after Console.print(_) returned _ { Stdout.flush called }
   }
 
@@ -83,14 +70,17 @@ fn run_prefix(
 ) -> (Finding, History?) {
   prefix = exchange.prefix
   var progress = start_prefix(Run(exchange, scenario.order, scenario.turns), settings)
-  var worst = print_verdict(progress.verdict, none, edit progress.suspects, settings)
+  var worst = print_verdict(progress, none, settings)
 
   points = points_checked(scenario, prefix)
-  var history: History? = if points.is_empty() { none } else { History(progress.twin.exchange) }
+  var history: History? = if points.is_empty() {
+    none
+  } else {
+    History(progress.verdict.run.exchange)
+  }
+
   var due: Point? = none  // the first point that's checked since the routing last changed
   for index, event in scenario.events {
-    invariant is_up_to_date(progress)
-
     if event.concerns(prefix) {
       if progress.verdict.outcome is :settles {
         Console.print("\nThen {event.source} (line {event.line})")
@@ -105,7 +95,7 @@ fn run_prefix(
     }
 
     if due == index + 1 and edit history is some(kept) {
-      kept.record(index + 1, progress.twin.exchange)
+      kept.record(index + 1, progress.verdict.run.exchange)
     }
   }
 
@@ -147,68 +137,38 @@ fn check_expectations(scenario: Scenario, histories: [Frozen<History>]) -> Findi
 fn start_prefix(take start: Run, settings: Settings) -> Progress {
   // The state that's left for events and for expectations only depends on the search.
   claim result.verdict == verdicts.decide(old start, settings.max_steps)
-  claim is_up_to_date(result)
+  claim result.max_steps == settings.max_steps
 
   _ = Stdout.flush()  // If this fails, so does main's, which reports it.
-  verdict = verdicts.decide(start, settings.max_steps)
-  catch_up(edit start, verdict, false, settings)
-  suspects = start.exchange.topology.value.session_ids()
-  Progress { verdict, twin: start, suspects }
+  var progress = Progress(start, settings.max_steps)
+  if settings.is_traced { trace.print_replay(edit progress) }
+  progress
 }
 
 // Returns the finding, and whether the prefix's routing has changed.
 fn run_event(change: Change, edit progress: Progress, settings: Settings) -> (Finding, Bool) {
-  proved require is_up_to_date(progress)
+  proved require progress.verdict.outcome is :settles
 
   // The state that's left for later events and for expectations only depends on the search.
   claim if verdicts.decide(
-    restarted(old progress.twin, change),
-    settings.max_steps,
+    restarted(old progress.verdict.run, change),
+    progress.max_steps,
   ) returns search {
     progress.verdict == search
   }
 
-  claim is_up_to_date(progress)
-
   // No change is left out, and each earlier choice is the one from just before the event.
   claim before settled_report.print_changes(now, shown, _) {
-    are_the_shifts(shown, (old progress).twin.exchange.state.choices, now.state.choices)
+    are_the_shifts(shown, (old progress).verdict.run.exchange.state.choices, now.state.choices)
   }
 
   _ = Stdout.flush()  // If this fails, so does main's, which reports it.
-  (shifts, is_quick) =
-    events.decide_after(edit progress.verdict, progress.twin, change, settings.max_steps)
-  progress.twin.apply(change)
-  catch_up(edit progress.twin, progress.verdict, is_quick, settings)
-  events.add_suspects(edit progress.suspects, progress.twin.exchange, change, shifts)
-  proof events.no_leak_escapes(
-    (old progress).twin.exchange,
-    progress.twin.exchange,
-    progress.suspects,
-  )
+  shifts = progress.apply(change)
+  if settings.is_traced { trace.print_replay(edit progress) }
 
   has_changed = not shifts.is_empty() or progress.verdict.outcome is not :settles
   shown: List<Shift>? = if settings.only_changes { shifts } else { none }
-  (print_verdict(progress.verdict, shown, edit progress.suspects, settings), has_changed)
-}
-
-// Brings the run that a search started from up to its verdict, and prints any trace on the way.
-fn catch_up(edit run: Run, verdict: Verdict, is_quick: Bool, settings: Settings) {
-  proved require verdict.steps >= 0 and after(run, verdict.steps) == verdict.run
-  claim run == verdict.run
-
-  if settings.is_traced and verdict.steps > 0 {
-    Console.print("\n{run.exchange.prefix}, step by step:")
-    trace.print_steps(edit run, 0, verdict.steps)
-  } else if is_quick {
-    for done in 0..verdict.steps {
-      invariant after(old run, done) == run
-
-      run.step()
-    }
-  } else {
-    run = verdict.run
-  }
+  (print_verdict(progress, shown, settings), has_changed)
 }
 
 fn print_order(scenario: Scenario) {
@@ -217,33 +177,23 @@ fn print_order(scenario: Scenario) {
   Console.print("Order: {scenario.order.name} ({scenario.order.meaning}{sequence})")
 }
 
-// If there are `shifts`, a settled verdict lists only those. It narrows the `suspects` to its
-// leaks.
-fn print_verdict(
-  verdict: Verdict,
-  shifts: List<Shift>?,
-  edit suspects: List<SessionId>,
-  settings: Settings,
-) -> Finding {
-  proved require has_every_leak(suspects, verdict.run.exchange)
-  proved require is_consistent(verdict)
-
-  spec ending = verdict.run.exchange
-  claim result == match verdict.outcome {
+// If there are `shifts`, a settled verdict lists only those.
+fn print_verdict(progress: Progress, shifts: List<Shift>?, settings: Settings) -> Finding {
+  spec ending = progress.verdict.run.exchange
+  claim result == match progress.verdict.outcome {
     :settles if any id in 0..ending.topology.sessions.size { is_leak(ending, id) } => Finding.leak
     :settles => Finding.clean
     :oscillates(_) => Finding.oscillation
     :undecided => Finding.undecided
   }
 
-  claim has_every_leak(suspects, ending)
-
   // However few choices are listed, a settled verdict has all its leaks.
-  claim if verdict.outcome is :settles { print_leaks called }
+  claim if progress.verdict.outcome is :settles { print_leaks called }
   claim before print_leaks(_, shown, _) {
-    verdict.outcome is not :settles or are_the_leaks(shown, ending)
+    progress.verdict.outcome is not :settles or are_the_leaks(shown, ending)
   }
 
+  verdict = progress.verdict
   prefix = verdict.run.exchange.prefix
   steps = verdict.steps.with_noun("step", "steps")
   match verdict.outcome {
@@ -258,10 +208,8 @@ fn print_verdict(
       }
 
       // An event can start or end a leak without changing any choice, so leaks are always listed.
-      leaks = settled_leaks(verdict.run.exchange, suspects)
-      suspects = leaks.map(leak => leak.hearing.id)
-      print_leaks(verdict.run.exchange, leaks, settings.is_brief)
-      if leaks.is_empty() { :clean } else { :leak }
+      print_leaks(verdict.run.exchange, progress.leaks, settings.is_brief)
+      if progress.leaks.is_empty() { :clean } else { :leak }
     }
     :oscillates(period) => {
       repeat = "comes back after step {verdict.steps + period}"

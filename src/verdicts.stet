@@ -195,7 +195,7 @@ proof fn keeps_going(start: Run, first: Int, period: Int, steps: Int) {
   }
 }
 
-proof fn goes_on_from(start: Run, first: Int, more: Int) {
+pub proof fn goes_on_from(start: Run, first: Int, more: Int) {
   require first >= 0 and more >= 0
   claim if after(start, first) is some(run) { after(run, more) == after(start, first + more) }
 
