@@ -19,6 +19,7 @@ pub type Progress {
   pub readonly max_steps: Int?,
   pub readonly verdict: Verdict,   // the latest
   pub readonly leaks: List<Leak>,  // that verdict's, if it has settled
+  pub readonly revision: Int = 0,  // goes up with each event that changes where packets may go
   pub readonly replay: Run,
   pub readonly steps_behind: Int,  // how far the replay is from the verdict
   was_quick: Bool,                 // whether taking those steps costs less than a copy
@@ -74,6 +75,8 @@ pub fn Progress.apply(edit self, change: Change) -> List<Shift> {
   }
 
   @steps_behind = @verdict.steps
+  if not shifts.is_empty() or @verdict.outcome is not :settles { @revision += 1 }
+
   candidates = leak_candidates(@leaks, @verdict.run.exchange, change, shifts)
   proof no_leak_escapes(was.exchange, @verdict.run.exchange, candidates)
   @leaks = leaks_of(@verdict, candidates)

@@ -1,5 +1,4 @@
 // Runs each prefix of a scenario, and prints what came of it.
-import addr
 import system { Stdout }
 import ./cycle_report
 import ./events { Shift, are_the_shifts }
@@ -9,8 +8,9 @@ import ./expectations
 import ./history { History }
 import ./leaks { are_the_leaks, is_leak, print_leaks }
 import ./progress { Progress, restarted }
+import ./recorder { Recorder }
 import ./runs { Run }
-import ./scenario { Change, Point, Scenario }
+import ./scenario { Change, Scenario }
 import ./settled_report
 import ./trace
 import ./verdicts
@@ -61,8 +61,8 @@ pub fn run(scenario: Scenario, settings: Settings) -> Finding uses Console, Stdo
   worse(worst, check_expectations(scenario, histories))
 }
 
-// Runs the prefix once from the start, and again after each event, for as long as it settles. Its
-// history is only recorded at the points where an expectation needs it.
+// Runs the prefix once from the start, and again after each event, for as long as it settles. It
+// has a history if an expectation needs one.
 fn run_prefix(
   scenario: Scenario,
   take exchange: Exchange,
@@ -72,50 +72,21 @@ fn run_prefix(
   var progress = start_prefix(Run(exchange, scenario.order, scenario.turns), settings)
   var worst = print_verdict(progress, none, settings)
 
-  points = points_checked(scenario, prefix)
-  var history: History? = if points.is_empty() {
-    none
-  } else {
-    History(progress.verdict.run.exchange)
-  }
+  var recorder = Recorder(scenario, progress)
+  for point, event in scenario.events {
+    if not event.concerns(prefix) { continue }
 
-  var due: Point? = none  // the first point that's checked since the routing last changed
-  for index, event in scenario.events {
-    if event.concerns(prefix) {
-      if progress.verdict.outcome is :settles {
-        Console.print("\nThen {event.source} (line {event.line})")
-        (finding, has_changed) = run_event(event.change, edit progress, settings)
-        worst = worse(worst, finding)
-        if has_changed {
-          due = points.get(points.partition_point(point => point <= index))
-        }
-      } else {
-        Console.print("\nNot reached, since it hasn't settled: {event.source} (line {event.line})")
-      }
-    }
-
-    if due == index + 1 and edit history is some(kept) {
-      kept.record(index + 1, progress.verdict.run.exchange)
+    if progress.verdict.outcome is :settles {
+      recorder.cover(point, progress)
+      Console.print("\nThen {event.source} (line {event.line})")
+      worst = worse(worst, run_event(event.change, edit progress, settings))
+    } else {
+      Console.print("\nNot reached, since it hasn't settled: {event.source} (line {event.line})")
     }
   }
 
-  (worst, history)
-}
-
-// Returns the points at which an expectation needs this prefix's routing, in order.
-fn points_checked(scenario: Scenario, prefix: addr.Net) -> List<Point> {
-  var points = List<Point>()
-  for expectation in scenario.expectations {
-    if not expectation.prefix.overlaps(prefix) { continue }
-
-    match expectation.timing {
-      :once(point) => points.push(point)
-      :always => return List.filled_by(scenario.events.size + 1, point => Point(point))
-    }
-  }
-
-  points.sort()
-  points
+  recorder.cover(scenario.events.size, progress)
+  (worst, recorder.history)
 }
 
 // An unknown adds no finding, since the prefix that hasn't settled has a worse one.
@@ -145,8 +116,7 @@ fn start_prefix(take start: Run, settings: Settings) -> Progress {
   progress
 }
 
-// Returns the finding, and whether the prefix's routing has changed.
-fn run_event(change: Change, edit progress: Progress, settings: Settings) -> (Finding, Bool) {
+fn run_event(change: Change, edit progress: Progress, settings: Settings) -> Finding {
   proved require progress.verdict.outcome is :settles
 
   // The state that's left for later events and for expectations only depends on the search.
@@ -166,9 +136,8 @@ fn run_event(change: Change, edit progress: Progress, settings: Settings) -> (Fi
   shifts = progress.apply(change)
   if settings.is_traced { trace.print_replay(edit progress) }
 
-  has_changed = not shifts.is_empty() or progress.verdict.outcome is not :settles
   shown: List<Shift>? = if settings.only_changes { shifts } else { none }
-  (print_verdict(progress, shown, settings), has_changed)
+  print_verdict(progress, shown, settings)
 }
 
 fn print_order(scenario: Scenario) {
