@@ -3,6 +3,8 @@ import ./expectations { Judgment, Offense }
 import ./scenario { Expectation, Point, Scenario }
 import ./topology { Topology }
 
+pub fn print_heading() { Console.print("\nExpectations:") }
+
 pub fn print_judgment(scenario: Scenario, expectation: Expectation, judgment: Judgment) {
   verdict: Text = match judgment {
     :holds => "holds"

@@ -4,6 +4,7 @@ import system { Stdout }
 import ./parser
 import ./report
 import ./scenario { Order }
+import ./simulation
 
 // Runs the routing policies in FILE against each other, until they settle or repeat. Exits with 0
 // if they settle, 1 if they settle with a leak, 2 for bad input, 3 if they oscillate, 4 if
@@ -33,12 +34,12 @@ fn read_file(file: cli.FileOrDash) -> List<u8> {
 
 fn main() -> u8 {
   // Once the parser finds a mistake, the file is refused and nothing is run.
-  claim before report.run(_, _) { parser.parse returned _ and parser.parse never failed }
+  claim before simulation.run(_, _, _) { parser.parse returned _ and parser.parse never failed }
   claim after parser.parse(_) failed _ { refuse called }
   claim parser.parse never failed or (Console.print never called and result == 2)
 
   // A verdict's exit code means that the whole report was written, and it's that report's code.
-  claim after report.run(_, _) returned finding {
+  claim after simulation.run(_, _, _) returned finding {
     if last Stdout.flush returned :done { result == finding.exit_code } else { result == 101 }
   }
 
@@ -51,14 +52,13 @@ fn main() -> u8 {
   }
 
   if options.order is some(order) { scenario.order = order }
-  settings = report.Settings {
+  style = report.Style {
     is_brief: options.brief,
     is_traced: options.trace,
     only_changes: options.changes,
-    max_steps: options.max_steps,
   }
 
-  finding = report.run(scenario, settings)
+  finding = simulation.run(scenario, options.max_steps, style)
   match Stdout.flush() {
     :done => finding.exit_code
     :failed(reason) => io.report(lost_output, "parley: couldn't write the report: {reason}")

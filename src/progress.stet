@@ -27,6 +27,7 @@ pub type Progress {
   claim is_consistent(@verdict)
   claim @steps_behind >= 0 and after(@replay, @steps_behind) == @verdict.run
   claim if @verdict.outcome is :settles { are_the_leaks(@leaks, @verdict.run.exchange) }
+  claim every method { @max_steps == old @max_steps }
 
 pub fn Progress.new(take start: Run, max_steps: Int?) -> Progress {
   claim result.verdict == decide(old start, max_steps) and result.max_steps == max_steps
@@ -50,7 +51,7 @@ pub fn Progress.apply(edit self, change: Change) -> List<Shift> {
   // Whichever way it's found, it's the verdict of the full search.
   spec was = old @verdict.run
   claim if decide(restarted(was, change), @max_steps) returns search { @verdict == search }
-  claim is_true_of(@verdict, restarted(was, change), @max_steps) and @max_steps == old @max_steps
+  claim is_true_of(@verdict, restarted(was, change), @max_steps)
   claim are_the_shifts(result, was.exchange.state.choices, @verdict.run.exchange.state.choices)
 
   @catch_up()
@@ -86,7 +87,7 @@ pub fn Progress.apply(edit self, change: Change) -> List<Shift> {
 // Takes the replay a step nearer to the verdict, and returns the networks that change their choice.
 pub fn Progress.replay_step(edit self) -> List<NetworkId> {
   require @steps_behind > 0
-  claim @verdict == old @verdict and @max_steps == old @max_steps
+  claim @verdict == old @verdict
 
   proof goes_on_from(@replay, 1, @steps_behind - 1)
   @steps_behind -= 1
@@ -95,7 +96,7 @@ pub fn Progress.replay_step(edit self) -> List<NetworkId> {
 
 fn Progress.catch_up(edit self) {
   claim @replay == @verdict.run
-  claim @verdict == old @verdict and @leaks == old @leaks and @max_steps == old @max_steps
+  claim @verdict == old @verdict and @leaks == old @leaks
 
   if @was_quick {
     for done in 0..@steps_behind {

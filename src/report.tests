@@ -1,14 +1,10 @@
 // Compares the program's reports with the model's, on random networks.
 import random
-import system
 import server/scenarios { run_command }
-import ./history { hops_kept }
 import ./main
 import ./model { Effect, Rule, Test, World }
 import ./model_report { Options, names, prefix_report }
 import ./model_traffic { Block, Wish, track, wish_text }
-import ./parser
-import ./samples
 
 fn pick<T: Copy + Owned>(edit rng: random.Rng, choices: [T]) -> T {
   choices[rng.below(choices.size)]
@@ -539,42 +535,4 @@ test "expectations on random networks match the model's" with scenarios {
 test "expectations match the model's on any network" (seed: Int) with scenarios {
   set_time_limit(120s)
   scenarios.run(main.main, autostart: false, () => { _ = check_traffic(seed) })
-}
-
-// Runs the file's only prefix, and returns how many hops are kept for its expectations.
-fn hops_kept_for(lines: [Text]) -> Int {
-  input = lines.join("\n")
-  settings = Settings { is_brief: true, is_traced: false, only_changes: true, max_steps: none }
-  (_, kept) = run_prefix(parser.parse(input), samples.start(input).exchange, settings)
-  hops_kept(kept else panic("there's an expectation"))
-}
-
-test "an expectation before the first event keeps nothing of the events"
-    with Stdout = system.FakeStdout.new() {
-  (lines, events) = samples.sweep(100)
-  expect hops_kept_for(lines + ["expect N0 not to reach 10.0.0.0/16 via N99"] + events) == 100
-}
-
-test "what's kept for expectations only grows with the changes that they can see" (seed: Int)
-    with scenarios {
-  set_time_limit(120s)
-  var rng = random.new(seed)
-  size = 20 + rng.below(40)
-  (lines, events) = samples.sweep(size)
-  is_always = rng.below(3) == 0
-  points = List.filled_by(1 + rng.below(3), _ => rng.below(events.size + 1)).sorted()
-
-  // An expectation about another prefix has no use for this one's routing.
-  var body = copy events
-  for point in reverse points { body.insert(point, "expect * to reach 10.0.0.0/16") }
-  body.push("always expect * to reach {if is_always { "10" } else { "11" }}.0.0.0/24")
-  kept = hops_kept_for(lines + body)
-
-  seen = events[..if is_always { events.size } else { points[points.size - 1] }]
-  scenarios.run(main.main, autostart: false, () => {
-    report = run_command("- --brief --changes", input: (lines + seen).join("\n")).stdout
-    expect kept <= size + 3 * report.count("    before, ")
-  })
-
-  expect is_always or kept <= size + 2 * size * points.size
 }
