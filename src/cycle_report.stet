@@ -65,7 +65,7 @@ spec fn Survey.has_leaks_of(self, exchange: Exchange) -> Bool {
 spec fn Survey.covers(self, exchange: Exchange, id: SessionId) -> Bool {
   session = exchange.topology.sessions[id]
   not is_leak(exchange, id)
-    or (exchange.told(id)?.path.get(1) is some(source)
+    or (exchange.run_export(id)?.path.get(1) is some(source)
       and @leaks.has((session.from, session.to, source)))
 }
 

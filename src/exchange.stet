@@ -38,6 +38,11 @@ pub type Exchange {
 // run of the export program.
 fn is_hub(topology: Topology, network: NetworkId) -> Bool { topology.outgoing[network].size > 32 }
 
+// How a network looks for its best offer.
+type Search =
+  | all_offers
+  | ties_first  // no offer beats its last choice, so one that ties with that is the best
+
 // Starts with no origin, so nobody has a route.
 pub fn Exchange.new(take topology: Frozen<Topology>, prefix: addr.Net) -> Exchange {
   claim result.topology == old topology and result.prefix == prefix and result.is_settled()
@@ -62,8 +67,9 @@ pub fn Exchange.is_settled(self) -> Bool {
   @state.waiting_count == 0
 }
 
-// Returns the sender's latest message, whether or not it has been read. None is a withdrawal.
-pub fn Exchange.told(self, id: SessionId) -> Route? {
+// Runs the sender's export program on its present choice. That gives its latest message, whether or
+// not it has been read. None is a withdrawal.
+pub fn Exchange.run_export(self, id: SessionId) -> Route? {
   spec session = @topology.sessions[id]
   claim result
     == if @state.is_cut[id] {
@@ -72,10 +78,10 @@ pub fn Exchange.told(self, id: SessionId) -> Route? {
       announce(@topology.networks[session.from], @prefix, session, @state.choices[session.from])
     }
 
-  @state.told(@topology.value, @prefix, id)
+  @state.run_export(@topology.value, @prefix, id)
 }
 
-fn State.told(self, topology: Topology, prefix: addr.Net, id: SessionId) -> Route? {
+fn State.run_export(self, topology: Topology, prefix: addr.Net, id: SessionId) -> Route? {
   if @is_cut[id] { return none }
 
   session = topology.sessions[id]
@@ -120,13 +126,13 @@ pub fn Exchange.set_origin(edit self, network: NetworkId, is_origin: Bool) -> Li
 
   var sent = List<SessionId>()
   @state.is_origin[network] = is_origin
-  @state.reconsider(@topology.value, @prefix, network, true, edit sent)
+  @state.reconsider(@topology.value, @prefix, network, :all_offers, edit sent)
   sent
 }
 
 // A cut reaches the receiver as a withdrawal, which waits its turn like any other message. Returns
 // whether the session has joined the waiting ones.
-pub fn Exchange.set_cut(edit self, id: SessionId, is_cut: Bool) -> Bool {
+fn Exchange.set_cut(edit self, id: SessionId, is_cut: Bool) -> Bool {
   claim @state.is_cut == (old @state.is_cut).with_item_at(id, is_cut)
   claim @state.is_origin == old @state.is_origin and @state.choices == old @state.choices
   claim has_read_nothing(old self, self)
@@ -153,14 +159,17 @@ pub fn Exchange.deliver(edit self, batch: [SessionId]) -> List<SessionId> {
     result.has(id) == (is_waiting and (batch.has(id) or not (old @state.is_waiting)[id]))
   }
 
-  var receivers = List<NetworkId>(), sent = List<SessionId>(), has_improved = false
+  var receivers = List<NetworkId>(), sent = List<SessionId>()
+
+  // One search serves the whole batch. It has to be full if any offer beats its receiver's choice.
+  var search: Search = :ties_first
   for id in batch {
     // Only a network whose offers have changed has to choose again.
     invariant every network in 0..@topology.networks.size {
       has_chosen(@state, @topology.value, network) or receivers.has(network)
     }
 
-    invariant has_improved or every network in 0..@topology.networks.size {
+    invariant search is :all_offers or every network in 0..@topology.networks.size {
       is_unbeaten(@state, @topology.value, network)
     }
 
@@ -173,7 +182,7 @@ pub fn Exchange.deliver(edit self, batch: [SessionId]) -> List<SessionId> {
     if @state.offers[id] is some(offer)
         and @state.choices[receiver] is :learned(chosen)
         and offer.advantage_over(chosen) is not none {
-      has_improved = true
+      search = :all_offers
     }
   }
 
@@ -188,7 +197,7 @@ pub fn Exchange.deliver(edit self, batch: [SessionId]) -> List<SessionId> {
       has_chosen(@state, @topology.value, other) or receivers[at..].has(other)
     }
 
-    invariant has_improved
+    invariant search is :all_offers
       or every other in 0..@topology.networks.size { is_unbeaten(@state, @topology.value, other) }
 
     // Each network speaks only once, so no message is changed and then changed back.
@@ -196,7 +205,7 @@ pub fn Exchange.deliver(edit self, batch: [SessionId]) -> List<SessionId> {
       choice == read.choices[other] or (at > 0 and other <= receivers[at - 1])
     }
 
-    @state.reconsider(@topology.value, @prefix, network, has_improved, edit sent)
+    @state.reconsider(@topology.value, @prefix, network, search, edit sent)
   }
 
   sent
@@ -209,7 +218,7 @@ fn State.receive(edit self, topology: Topology, prefix: addr.Net, id: SessionId)
   claim is_sound(self, topology, prefix)
   claim @is_origin == old @is_origin and @is_cut == old @is_cut
   claim @choices == old @choices
-  claim @messages == (old @messages).with_item_at(id, (old self).told(topology, prefix, id))
+  claim @messages == (old @messages).with_item_at(id, (old self).run_export(topology, prefix, id))
   claim @is_waiting == (old @is_waiting).with_item_at(id, false)
   claim @offers == (old @offers).with_item_at(id, @offers[id])
   claim result or @offers == old @offers
@@ -224,7 +233,7 @@ fn State.receive(edit self, topology: Topology, prefix: addr.Net, id: SessionId)
   @waiting_count -= 1
 
   session = topology.sessions[id]
-  if is_hub(topology, session.from) { @messages[id] = @told(topology, prefix, id) }
+  if is_hub(topology, session.from) { @messages[id] = @run_export(topology, prefix, id) }
   offer = admit(topology.networks[session.to], prefix, session, @messages[id])
   if offer == @offers[id] { return false }
   @offers[id] = offer
@@ -236,11 +245,11 @@ fn State.reconsider(
   topology: Topology,
   prefix: addr.Net,
   network: NetworkId,
-  has_improved: Bool,
+  search: Search,
   edit sent: List<SessionId>,
 ) {
   proved require is_sound(self, topology, prefix) and has_told_all(self, topology, prefix)
-  proved require has_improved or is_unbeaten(self, topology, network)
+  proved require search is :all_offers or is_unbeaten(self, topology, network)
   proved require is_ascending(sent)
   proved require every id in sent {
     id < topology.sessions.size and topology.sessions[id].from < network
@@ -252,7 +261,7 @@ fn State.reconsider(
   claim @offers == old @offers
   claim @choices == (old @choices).with_item_at(network, @choices[network])
   claim every id in 0..topology.sessions.size {
-    is_new = @told(topology, prefix, id) != (old self).told(topology, prefix, id)
+    is_new = @run_export(topology, prefix, id) != (old self).run_export(topology, prefix, id)
     @is_waiting[id] == ((old @is_waiting)[id] or is_new)
   }
 
@@ -266,7 +275,7 @@ fn State.reconsider(
     sent.has(id) == ((old sent).has(id) or (@is_waiting[id] and not (old @is_waiting)[id]))
   }
 
-  choice = @best_choice(topology, prefix, network, has_improved)
+  choice = @best_choice(topology, prefix, network, search)
   if choice == @choices[network] { return }
 
   @choices[network] = choice
@@ -281,7 +290,8 @@ fn State.reconsider(
     invariant every other in 0..topology.sessions.size {
       if topology.outgoing[network][..at].has(other) {
         @is_waiting[other]
-          == (was.is_waiting[other] or was.told(topology, prefix, other) != was.messages[other])
+          == (was.is_waiting[other]
+            or was.run_export(topology, prefix, other) != was.messages[other])
       } else {
         @is_waiting[other] == was.is_waiting[other] and @messages[other] == was.messages[other]
       }
@@ -299,20 +309,19 @@ fn State.reconsider(
   }
 }
 
-// Unless some offer `has_improved` on the network's choice, it may not have to look at them all.
 fn State.best_choice(
   self,
   topology: Topology,
   prefix: addr.Net,
   network: NetworkId,
-  has_improved: Bool,
+  search: Search,
 ) -> Choice {
   proved require is_sound(self, topology, prefix)
-    and (has_improved or is_unbeaten(self, topology, network))
+    and (search is :all_offers or is_unbeaten(self, topology, network))
   claim is_best(result, @is_origin[network], topology.incoming[network], @offers)
 
   incoming = topology.incoming[network]
-  if not has_improved
+  if search is :ties_first
       and @choices[network] is :learned(earlier)
       and choose_in_tie(earlier, incoming, topology.sessions, @offers) is some(offer) {
     return :learned(offer)
@@ -338,7 +347,8 @@ fn State.speak(edit self, topology: Topology, prefix: addr.Net, id: SessionId) -
   claim is_sound(self, topology, prefix) and has_told(self, topology, prefix, id)
   claim @is_origin == old @is_origin and @is_cut == old @is_cut
   claim @choices == old @choices and @offers == old @offers
-  claim result == (not (old @is_waiting)[id] and @told(topology, prefix, id) != (old @messages)[id])
+  claim result
+    == (not (old @is_waiting)[id] and @run_export(topology, prefix, id) != (old @messages)[id])
   claim @is_waiting == (old @is_waiting).with_item_at(id, result or (old @is_waiting)[id])
   claim @messages == (old @messages).with_item_at(id, @messages[id])
 
@@ -346,7 +356,7 @@ fn State.speak(edit self, topology: Topology, prefix: addr.Net, id: SessionId) -
     if @is_waiting[id] or not @has_news(topology, prefix, id) { return false }
     @messages[id] = none
   } else {
-    message = @told(topology, prefix, id)
+    message = @run_export(topology, prefix, id)
     if message == @messages[id] { return false }
     @messages[id] = message
     if @is_waiting[id] { return false }
@@ -359,7 +369,7 @@ fn State.speak(edit self, topology: Topology, prefix: addr.Net, id: SessionId) -
 
 fn State.has_news(self, topology: Topology, prefix: addr.Net, id: SessionId) -> Bool {
   proved require is_sound(self, topology, prefix)
-  claim result == (@told(topology, prefix, id) != @messages[id])
+  claim result == (@run_export(topology, prefix, id) != @messages[id])
 
   // No program can change a path, so there's no need to run one if the sender has left this one.
   if @messages[id] is some(route)
@@ -368,5 +378,5 @@ fn State.has_news(self, topology: Topology, prefix: addr.Net, id: SessionId) -> 
     return true
   }
 
-  @told(topology, prefix, id) != @messages[id]
+  @run_export(topology, prefix, id) != @messages[id]
 }

@@ -40,10 +40,10 @@ test "a newer message replaces one that's still waiting" {
   var exchange = announced()
   expect exchange.waiting() == [home_to_a, home_to_b]
   expect exchange.deliver([home_to_b, home_to_a]) == [a_to_home, a_to_b, b_to_home, b_to_a]
-  expect exchange.told(a_to_b) == Route { path: [1, 0] }
+  expect exchange.run_export(a_to_b) == Route { path: [1, 0] }
 
   expect exchange.deliver([b_to_a]) == []
-  expect exchange.told(a_to_b) == Route { path: [1, 2, 0] }
+  expect exchange.run_export(a_to_b) == Route { path: [1, 2, 0] }
   expect exchange.waiting() == [a_to_home, a_to_b, b_to_home]
 }
 

@@ -51,7 +51,7 @@ spec fn is_unbeaten(state: State, topology: Topology, network: NetworkId) -> Boo
 }
 
 pub spec fn has_told(state: State, topology: Topology, prefix: addr.Net, id: SessionId) -> Bool {
-  is_put_off(state, topology, id) or state.messages[id] == state.told(topology, prefix, id)
+  is_put_off(state, topology, id) or state.messages[id] == state.run_export(topology, prefix, id)
 }
 
 pub spec fn has_told_all(state: State, topology: Topology, prefix: addr.Net) -> Bool {
@@ -70,13 +70,13 @@ pub spec fn has_delivered(was: Exchange, batch: [SessionId], now: State) -> Bool
     and now.offers.size == now.is_waiting.size == was.topology.sessions.size
     and now.choices.size == was.topology.networks.size
     and (every id, session in was.topology.sessions {
-      offer = admit(was.topology.networks[session.to], was.prefix, session, was.told(id))
+      offer = admit(was.topology.networks[session.to], was.prefix, session, was.run_export(id))
       now.offers[id] == if batch.has(id) { offer } else { was.state.offers[id] }
     })
     and every id in 0..was.topology.sessions.size {
       is_unread = was.state.is_waiting[id] and not batch.has(id)
       now.is_waiting[id]
-        == (is_unread or now.told(was.topology.value, was.prefix, id) != was.told(id))
+        == (is_unread or now.run_export(was.topology.value, was.prefix, id) != was.run_export(id))
     }
 }
 
@@ -85,7 +85,7 @@ pub spec fn has_read_nothing(was: Exchange, now: Exchange) -> Bool {
   now.state.offers == was.state.offers
     and now.topology == was.topology
     and every id, is_waiting in now.state.is_waiting {
-      is_waiting == (was.state.is_waiting[id] or now.told(id) != was.told(id))
+      is_waiting == (was.state.is_waiting[id] or now.run_export(id) != was.run_export(id))
     }
 }
 

@@ -32,7 +32,7 @@ pub fn Hearing.led_to(self, choice: Choice) -> Bool {
 pub fn hear(exchange: Exchange, id: SessionId) -> Hearing? {
   spec link = exchange.topology.sessions[id]
   spec chosen = exchange.state.choices[link.from]
-  spec told = exchange.told(id)
+  spec told = exchange.run_export(id)
   claim (result is none) == (exchange.state.is_cut[id] or chosen is :no_route)
   claim if result is some(it) {
     it.id == id

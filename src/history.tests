@@ -27,7 +27,8 @@ test "each point has its own routing, however many changes came before it" (link
   var history = History(exchange), expected: List<List<Hop>> = [Routing(exchange).hops]
   for link in links {
     id = link % exchange.topology.sessions.size
-    _ = exchange.set_cut(id, not exchange.state.is_cut[id])
+    session = exchange.topology.sessions[id]
+    _ = exchange.apply(:link(session.from, session.to, not exchange.state.is_cut[id]))
     exchange = verdicts.decide(Run(exchange, :queue, []), none).run.exchange
     history.record(expected.size, exchange)
     expected.push(Routing(exchange).hops)

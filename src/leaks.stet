@@ -32,7 +32,7 @@ pub fn leak_in(hearing: Hearing) -> Leak? {
 // network on that path is the one that it learned the route from.
 pub spec fn is_leak(exchange: Exchange, id: SessionId) -> Bool {
   session = exchange.topology.sessions[id]
-  route = exchange.told(id) else return false
+  route = exchange.run_export(id) else return false
   not route.path.has(session.to)
     and session.sender_role is :customer | :peer
     and any inbound in exchange.topology.sessions {
@@ -48,7 +48,7 @@ pub fn leak_at(exchange: Exchange, id: SessionId) -> Leak? {
     hear(exchange, id) == leak.hearing and leak.hearing.source == leak.source
   }
 
-  claim if result is some(leak) { exchange.told(id)?.path.get(1) == leak.source.id }
+  claim if result is some(leak) { exchange.run_export(id)?.path.get(1) == leak.source.id }
 
   // Most sessions can be ruled out without running a program.
   session = exchange.topology.sessions[id]

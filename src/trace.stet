@@ -53,7 +53,7 @@ pub fn message_text(exchange: Exchange, id: SessionId) -> Text {
   topology = exchange.topology.value
   session = topology.sessions[id]
   ends = "{topology.name(session.from)} -> {topology.name(session.to)}"
-  match exchange.told(id) {
+  match exchange.run_export(id) {
     some(route) => "{ends}: announce {route_text(topology, route)}"
     none => "{ends}: withdraw"
   }
@@ -61,7 +61,7 @@ pub fn message_text(exchange: Exchange, id: SessionId) -> Text {
 
 // Says why the receiver will drop the waiting message, if it will.
 fn refusal(exchange: Exchange, id: SessionId) -> Text {
-  if exchange.told(id) is none { return "" }
+  if exchange.run_export(id) is none { return "" }
 
   hearing = hear(exchange, id) else panic("only a network with a route announces one")
   match hearing.fate {
