@@ -1,6 +1,6 @@
 // The conversation about one prefix: what each network has heard, chosen and said. Its rules hold
 // whatever order the messages are delivered in.
-part exchange_rules, exchange_proofs
+part exchange_messages, exchange_rules, exchange_proofs
 
 import addr
 import ./decision { Choice, Offer, admit, announce, choose, choose_in_tie, is_best, is_better }
@@ -15,8 +15,8 @@ pub data State {
   // For each session. Only the latest message waits, since it replaces any earlier one.
   is_waiting: List<Bool>,
   is_cut: List<Bool>,
-  messages: List<Route?>,  // the sender's latest, or none if that's a withdrawal or is put off
-  offers: List<Offer?>,    // what the receiver admitted of the last message that it read
+  messages: List<Message>,  // the sender's latest
+  offers: List<Offer?>,     // what the receiver admitted of the last message that it read
 
   // For each network
   is_origin: List<Bool>,
@@ -32,11 +32,6 @@ pub type Exchange {
   claim every network in 0..@topology.networks.size { has_chosen(@state, @topology.value, network) }
   claim has_told_all(@state, @topology.value, @prefix)
   claim every method { @topology == old @topology and @prefix == old @prefix }
-
-// A hub may replace all its waiting messages at nearly every step. They follow from its choice, so
-// it puts off working one out until it's read. Other networks don't, since that can take a second
-// run of the export program.
-fn is_hub(topology: Topology, network: NetworkId) -> Bool { topology.outgoing[network].size > 32 }
 
 // How a network looks for its best offer.
 type Search =
@@ -54,7 +49,7 @@ pub fn Exchange.new(take topology: Frozen<Topology>, prefix: addr.Net) -> Exchan
     choices: List.filled(topology.networks.size, Choice.no_route),
     is_cut: List.filled(topology.sessions.size, false),
     is_waiting: List.filled(topology.sessions.size, false),
-    messages: List<Route?>.filled(topology.sessions.size, none),
+    messages: List.filled(topology.sessions.size, Message.written(none)),
     offers: List<Offer?>.filled(topology.sessions.size, none),
   }
 
@@ -218,7 +213,8 @@ fn State.receive(edit self, topology: Topology, prefix: addr.Net, id: SessionId)
   claim is_sound(self, topology, prefix)
   claim @is_origin == old @is_origin and @is_cut == old @is_cut
   claim @choices == old @choices
-  claim @messages == (old @messages).with_item_at(id, (old self).run_export(topology, prefix, id))
+  claim @messages
+    == (old @messages).with_item_at(id, :written((old self).run_export(topology, prefix, id)))
   claim @is_waiting == (old @is_waiting).with_item_at(id, false)
   claim @offers == (old @offers).with_item_at(id, @offers[id])
   claim result or @offers == old @offers
@@ -229,12 +225,7 @@ fn State.receive(edit self, topology: Topology, prefix: addr.Net, id: SessionId)
     }
   }
 
-  @is_waiting[id] = false
-  @waiting_count -= 1
-
-  session = topology.sessions[id]
-  if is_hub(topology, session.from) { @messages[id] = @run_export(topology, prefix, id) }
-  offer = admit(topology.networks[session.to], prefix, session, @messages[id])
+  offer = @read_message(topology, prefix, id)
   if offer == @offers[id] { return false }
   @offers[id] = offer
   true
@@ -279,34 +270,7 @@ fn State.reconsider(
   if choice == @choices[network] { return }
 
   @choices[network] = choice
-  if is_hub(topology, network) and @are_all_waiting(topology.outgoing[network]) { return }
-
-  spec was = self
-  for at, id in topology.outgoing[network] {
-    invariant every other in 0..topology.sessions.size {
-      has_told(self, topology, prefix, other) or topology.outgoing[network][at..].has(other)
-    }
-
-    invariant every other in 0..topology.sessions.size {
-      if topology.outgoing[network][..at].has(other) {
-        @is_waiting[other]
-          == (was.is_waiting[other]
-            or was.run_export(topology, prefix, other) != was.messages[other])
-      } else {
-        @is_waiting[other] == was.is_waiting[other] and @messages[other] == was.messages[other]
-      }
-    }
-
-    invariant every other in sent {
-      other < topology.sessions.size
-        and (topology.sessions[other].from < network
-          or (topology.sessions[other].from == network
-            and at > 0
-            and other <= topology.outgoing[network][at - 1]))
-    }
-
-    if @speak(topology, prefix, id) { sent.push(id) }
-  }
+  @speak_to_all(topology, prefix, network, edit sent)
 }
 
 fn State.best_choice(
@@ -328,55 +292,4 @@ fn State.best_choice(
   }
 
   choose(@is_origin[network], incoming, @offers)
-}
-
-// A network's outgoing sessions are numbered side by side, so this is much quicker than a loop.
-fn State.are_all_waiting(self, outgoing: [SessionId]) -> Bool {
-  proved require is_ascending(outgoing)
-  claim if result {
-    every id in outgoing { @is_waiting[id] }
-  }
-
-  outgoing.is_empty() or not @is_waiting[outgoing[0]..=outgoing[outgoing.size - 1]].has(false)
-}
-
-// Sends a message if the receiver has something new to hear. Returns whether the session has joined
-// the waiting ones.
-fn State.speak(edit self, topology: Topology, prefix: addr.Net, id: SessionId) -> Bool {
-  proved require is_sound(self, topology, prefix)
-  claim is_sound(self, topology, prefix) and has_told(self, topology, prefix, id)
-  claim @is_origin == old @is_origin and @is_cut == old @is_cut
-  claim @choices == old @choices and @offers == old @offers
-  claim result
-    == (not (old @is_waiting)[id] and @run_export(topology, prefix, id) != (old @messages)[id])
-  claim @is_waiting == (old @is_waiting).with_item_at(id, result or (old @is_waiting)[id])
-  claim @messages == (old @messages).with_item_at(id, @messages[id])
-
-  if is_hub(topology, topology.sessions[id].from) {
-    if @is_waiting[id] or not @has_news(topology, prefix, id) { return false }
-    @messages[id] = none
-  } else {
-    message = @run_export(topology, prefix, id)
-    if message == @messages[id] { return false }
-    @messages[id] = message
-    if @is_waiting[id] { return false }
-  }
-
-  @is_waiting[id] = true
-  @waiting_count += 1
-  true
-}
-
-fn State.has_news(self, topology: Topology, prefix: addr.Net, id: SessionId) -> Bool {
-  proved require is_sound(self, topology, prefix)
-  claim result == (@run_export(topology, prefix, id) != @messages[id])
-
-  // No program can change a path, so there's no need to run one if the sender has left this one.
-  if @messages[id] is some(route)
-      and @choices[topology.sessions[id].from] is :learned(offer)
-      and route.path[1..] != offer.route.path {
-    return true
-  }
-
-  @run_export(topology, prefix, id) != @messages[id]
 }

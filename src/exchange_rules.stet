@@ -13,8 +13,11 @@ pub spec fn is_sound(state: State, topology: Topology, prefix: addr.Net) -> Bool
     and state.is_cut.size == topology.sessions.size
     and state.waiting_count == state.is_waiting.count(is_waiting => is_waiting)
     and (every id, session in topology.sessions {
-      if state.messages[id] is some(route) {
-        not is_put_off(state, topology, id) and route.path.first() == session.from
+      match state.messages[id] {
+        :put_off => is_put_off(state, topology, id)
+        :written(none) => not is_put_off(state, topology, id)
+        :written(some(route)) =>
+          not is_put_off(state, topology, id) and route.path.first() == session.from
       }
     })
     and (every id, session in topology.sessions {
@@ -26,8 +29,8 @@ pub spec fn is_sound(state: State, topology: Topology, prefix: addr.Net) -> Bool
     })
     and every id, session in topology.sessions {
       state.is_waiting[id]
-        or state.offers[id]
-          == admit(topology.networks[session.to], prefix, session, state.messages[id])
+        or (state.messages[id] is :written(message)
+          and state.offers[id] == admit(topology.networks[session.to], prefix, session, message))
     }
 }
 
@@ -51,7 +54,8 @@ spec fn is_unbeaten(state: State, topology: Topology, network: NetworkId) -> Boo
 }
 
 pub spec fn has_told(state: State, topology: Topology, prefix: addr.Net, id: SessionId) -> Bool {
-  is_put_off(state, topology, id) or state.messages[id] == state.run_export(topology, prefix, id)
+  is_put_off(state, topology, id)
+    or state.messages[id] == :written(state.run_export(topology, prefix, id))
 }
 
 pub spec fn has_told_all(state: State, topology: Topology, prefix: addr.Net) -> Bool {
