@@ -1,10 +1,9 @@
-// Finds and prints route leaks. A network leaks when it carries traffic that neither side pays it
+// Finds route leaks. A network leaks when it carries traffic that neither side pays it
 // for: it learns a route from a peer or a provider, and announces it to a peer or a provider.
 import ./exchange { Exchange }
 import ./hearings { Hearing, hear }
 import ./routes { Neighbor, NetworkId, Role }
-import ./topology { SessionId, Topology, is_ascending }
-import ./wording { print_clauses, route_text }
+import ./topology { SessionId, is_ascending }
 
 pub data Leak {
   hearing: Hearing,
@@ -114,7 +113,7 @@ pub fn settled_leaks(exchange: Exchange, take candidates: List<SessionId>) -> Li
 }
 
 // Returns the networks whose settled paths cross this session, in declaration order.
-fn followers(exchange: Exchange, crossed: SessionId) -> List<NetworkId> {
+pub fn followers(exchange: Exchange, crossed: SessionId) -> List<NetworkId> {
   var found = List<NetworkId>(), pending: List<SessionId> = [crossed]
   while pending.pop() is some(id) {
     session = exchange.topology.sessions[id]
@@ -144,48 +143,4 @@ pub proof fn unpaid_transit_is_a_leak(exchange: Exchange, id: SessionId, upstrea
       and outbound.receiver().role is :peer | :provider {
     is_leak(exchange, id)
   }
-}
-
-pub fn print_leaks(exchange: Exchange, leaks: [Leak], is_brief: Bool) {
-  topology = exchange.topology.value
-  if not leaks.is_empty() { Console.print("") }
-  for leak in leaks {
-    session = leak.hearing.session
-    from = neighbor_text(topology, leak.source)
-    to = neighbor_text(topology, session.receiver())
-    Console.print("  Leak: {topology.name(session.from)} passes a route from {from} to {to}")
-    if is_brief { continue }
-
-    print_effect(topology, leak)
-    if exchange.is_settled() { print_followers(exchange, leak) }
-  }
-}
-
-fn print_effect(topology: Topology, leak: Leak) {
-  hearing = leak.hearing
-  receiver = topology.name(hearing.session.to)
-  verb = if hearing.fate is :rejected { "reject" } else { "admit" }
-  route = route_text(topology, hearing.route)
-  if leak.is_read {
-    Console.print("    {receiver} {verb}s {route}")
-  } else {
-    Console.print("    {receiver} would {verb} {route}, but it's replaced before it's read")
-  }
-
-  if hearing.export_clauses.is_empty() {
-    Console.print("      {topology.name(hearing.session.from)} export: no clause applies")
-  }
-
-  print_clauses(topology, hearing)
-}
-
-fn print_followers(exchange: Exchange, leak: Leak) {
-  names = followers(exchange, leak.hearing.id).map(id => exchange.topology.name(id))
-  if not names.is_empty() {
-    Console.print("    for this prefix, it's on the chosen path of {names.join(", ")}")
-  }
-}
-
-fn neighbor_text(topology: Topology, neighbor: Neighbor) -> Text {
-  "its {neighbor.role.name} {topology.name(neighbor.id)}"
 }

@@ -1,7 +1,8 @@
 // Prints the frame of a report: the order, each event and each verdict.
 import ./cycle_report
 import ./events { Shift }
-import ./leaks { are_the_leaks, print_leaks }
+import ./leak_report { print_leaks }
+import ./leaks { are_the_leaks }
 import ./progress { Progress }
 import ./scenario { Event, Scenario }
 import ./settled_report

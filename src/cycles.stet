@@ -1,0 +1,185 @@
+// Goes round a cycle, to find the choices that each network makes in it and the routes that leak.
+part cycle_rules
+
+import ./decision { Choice }
+import ./exchange { Exchange }
+import ./hearings { Hearing, hear }
+import ./leaks { Leak, is_leak, leak_at, leak_in }
+import ./routes { NetworkId }
+import ./runs { Run, is_due }
+import ./topology { SessionId }
+import ./verdicts { after }
+
+// One of the choices that a network makes in the cycle, and how it heard of the route.
+pub data Stop { choice: Choice, hearing: Hearing? }
+
+// The leaker, the receiver and the source.
+pub type LeakKey = (NetworkId, NetworkId, NetworkId)
+
+pub data Survey {
+  stops: List<List<Stop>>,  // each network's different choices, from the one that it starts with
+  leaks: Map<LeakKey, Leak> = Map(),
+}
+
+// `start` is the first state that repeats.
+pub fn survey_cycle(start: Run, period: Int) -> Survey {
+  proved require period >= 1 and after(start, period) == start
+
+  // No leak is missed, at whichever step of the cycle it's announced.
+  claim every step in 0..period {
+    if after(start, step) is some(run) { result.has_leaks_of(run.exchange) }
+  }
+
+  // No leak looks blocked if its receiver reads and admits any route of it.
+  claim every step in 0..period {
+    if after(start, step) is some(run) { result.warns_of_step(run) }
+  }
+
+  // The route that's shown is one of that leak's, with the clauses that acted on it.
+  claim result.is_truthful(start, period)
+
+  topology = start.exchange.topology.value
+  var run = start
+
+  // A network may hold an offer that its neighbor has since given up, so the clauses have to be
+  // noted as each message is read. The first lap only brings those notes up to date.
+  var heard = List.filled_by(topology.sessions.size, id => hear(start.exchange, id))
+  for done in 0..period {
+    invariant after(start, done) == run
+    invariant every hearing in heard {
+      if hearing is some(it) { is_heard(it, start, period) }
+    }
+
+    step_and_listen(edit run, edit heard)
+  }
+
+  var survey = Survey { stops: List.filled(topology.networks.size, List<Stop>()) }
+  for hearing in heard { survey.note_leak(hearing) }
+  for network in 0..topology.networks.size { survey.note_choice(run.exchange, network, heard) }
+
+  for done in 0..period {
+    // The second lap goes through the same states as the first.
+    invariant after(start, done) == run
+    invariant every hearing in heard {
+      if hearing is some(it) { is_heard(it, start, period) }
+    }
+
+    invariant survey.is_truthful(start, period)
+    invariant every step in 0..done {
+      if after(start, step) is some(past) { survey.warns_of_step(past) }
+    }
+
+    spec was = run
+    (batch, readers) = (run.next_batch(), run.next_readers())
+    proof heard_at(start, period, done, run)
+    step_and_listen(edit run, edit heard)
+    prove every hearing in heard {
+      if hearing is some(it) { is_heard(it, start, period) }
+    }
+
+    for at, id in batch {
+      invariant every other in batch[..at] { survey.warns_of(heard[other]) }
+
+      survey.note_leak(heard[id])
+    }
+
+    prove survey.warns_of_step(was)
+    for network in readers { survey.note_choice(run.exchange, network, heard) }
+    prove every step in 0..done {
+      if after(start, step) is some(past) { survey.warns_of_step(past) }
+    }
+  }
+
+  survey.add_unread_leaks(start, period)
+
+  survey
+}
+
+fn step_and_listen(edit run: Run, edit heard: List<Hearing?>) {
+  claim run == after(old run, 1)
+  claim heard.size == (old heard).size and every id, hearing in heard {
+    hearing
+      == if (old run).next_batch().has(id) { hear((old run).exchange, id) } else { (old heard)[id] }
+  }
+
+  for id in run.next_batch() { heard[id] = hear(run.exchange, id) }
+  run.step()
+}
+
+fn Survey.note_choice(edit self, exchange: Exchange, network: NetworkId, heard: [Hearing?]) {
+  choice = exchange.state.choices[network]
+  if @stops[network].any(stop => stop.choice == choice) { return }
+
+  hearings = exchange.topology.incoming[network].filter_map(id => heard[id])
+  @stops[network].push(Stop { choice, hearing: hearings.first_where(it => it.led_to(choice)) })
+}
+
+fn Survey.note_leak(edit self, hearing: Hearing?) {
+  claim @warns_of(hearing) and @keeps_warnings_of(old self)
+  claim every key, leak in @leaks {
+    (old @leaks).get(key) == leak or (is_route_of(key, leak) and leak.hearing == hearing)
+  }
+
+  @add_leak(leak_in(hearing else return) else return)
+}
+
+// Goes round again, once the leaks that are read have been noted, to find those that never are.
+fn Survey.add_unread_leaks(edit self, start: Run, period: Int) {
+  proved require period >= 0 and @is_truthful(start, period)
+  claim every step in 0..period {
+    if after(start, step) is some(run) { @has_leaks_of(run.exchange) }
+  }
+
+  claim @keeps_warnings_of(old self)
+  claim @is_truthful(start, period)
+
+  topology = start.exchange.topology.value
+  var run = start
+  proof heard_at(start, period, 0, run)
+  @note_unread(run.exchange, topology.session_ids())
+  for done in 0..period {
+    invariant after(start, done) == run and run.exchange.topology == start.exchange.topology
+    invariant @has_leaks_of(run.exchange)
+    invariant @is_truthful(start, period) and @keeps_warnings_of(old self)
+    invariant every step in 0..done {
+      if after(start, step) is some(was) { @has_leaks_of(was.exchange) }
+    }
+
+    // Only a network that changes its choice has anything new to announce.
+    spec earlier = run.exchange
+    changed = run.step_and_compare()
+    ids = changed.flat_map(network => topology.outgoing[network])
+    prove after(start, done + 1) == run
+    proof heard_at(start, period, done + 1, run)
+    proof old_leaks_stay_covered(self, earlier, run.exchange, ids)
+    @note_unread(run.exchange, ids)
+  }
+}
+
+fn Survey.note_unread(edit self, exchange: Exchange, ids: [SessionId]) {
+  claim every id in ids {
+    id < exchange.topology.sessions.size and @covers(exchange, id)
+  }
+
+  claim every key, _ in old @leaks { @leaks.has(key) }
+  claim @keeps_warnings_of(old self)
+  claim every key, leak in @leaks {
+    (old @leaks).get(key) == leak
+      or (is_route_of(key, leak) and is_heard_in(leak.hearing, exchange))
+  }
+
+  for id in ids {
+    leak = leak_at(exchange, id) else continue
+    @add_leak(Leak { ..leak, is_read: false })
+  }
+}
+
+// A leak keeps its place in the list, and the first of its gravest routes.
+fn Survey.add_leak(edit self, take leak: Leak) {
+  key = (leak.hearing.session.from, leak.hearing.session.to, leak.source.id)
+  if @leaks.get(key) is some(shown) and gravity(shown) >= gravity(leak) { return }
+  @leaks[key] = leak
+}
+
+// A route that's read outranks any that isn't. After that, an admitted one outranks a rejected one.
+fn gravity(leak: Leak) -> (Bool, Bool) { (leak.is_read, leak.hearing.fate is :admitted) }
