@@ -10,7 +10,12 @@ spec fn Survey.covers(self, exchange: Exchange, id: SessionId) -> Bool {
   session = exchange.topology.sessions[id]
   not is_leak(exchange, id)
     or (exchange.run_export(id)?.path.get(1) is some(source)
-      and @leaks.has((session.from, session.to, source)))
+      and @leaks.has(LeakKey { leaker: session.from, source, receiver: session.to }))
+}
+
+spec fn key_of(leak: Leak) -> LeakKey {
+  session = leak.hearing.session
+  LeakKey { leaker: session.from, source: leak.source().id, receiver: session.to }
 }
 
 spec fn Survey.shows_as_admitted(self, key: LeakKey) -> Bool {
@@ -18,22 +23,21 @@ spec fn Survey.shows_as_admitted(self, key: LeakKey) -> Bool {
 }
 
 // If this is a leak that its receiver admits, then that leak is shown as admitted.
-spec fn Survey.warns_of(self, hearing: Hearing?) -> Bool {
+spec fn Survey.has_admission_in(self, hearing: Hearing?) -> Bool {
   heard = hearing else return true
   leak = leak_in(heard) else return true
-  heard.fate is :rejected
-    or @shows_as_admitted((heard.session.from, heard.session.to, leak.source.id))
+  heard.fate is :rejected or @shows_as_admitted(key_of(leak))
 }
 
 // The same goes for each message that the next step delivers.
-pub spec fn Survey.warns_of_step(self, run: Run) -> Bool {
+pub spec fn Survey.has_admissions_in_step(self, run: Run) -> Bool {
   opaque
   every id in 0..run.exchange.topology.sessions.size {
-    if is_due(run, id) { @warns_of(hear(run.exchange, id)) }
+    if is_due(run, id) { @has_admission_in(hear(run.exchange, id)) }
   }
 }
 
-spec fn Survey.keeps_warnings_of(self, earlier: Survey) -> Bool {
+spec fn Survey.keeps_admissions_of(self, earlier: Survey) -> Bool {
   every key: LeakKey {
     if earlier.shows_as_admitted(key) { @shows_as_admitted(key) }
   }
@@ -54,8 +58,7 @@ spec fn is_heard_in(hearing: Hearing, exchange: Exchange) -> Bool {
 
 // It's a route of the leak that has this key.
 spec fn is_route_of(key: LeakKey, leak: Leak) -> Bool {
-  key == (leak.hearing.session.from, leak.hearing.session.to, leak.source.id)
-    and leak_in(leak.hearing)?.source == leak.source
+  key == key_of(leak) and leak_in(leak.hearing) is not none
 }
 
 pub spec fn Survey.is_truthful(self, start: Run, period: Int) -> Bool {

@@ -13,8 +13,11 @@ import ./verdicts { after }
 // One of the choices that a network makes in the cycle, and how it heard of the route.
 pub data Stop { choice: Choice, hearing: Hearing? }
 
-// The leaker, the receiver and the source.
-pub type LeakKey = (NetworkId, NetworkId, NetworkId)
+// A cycle lists a leak once, however many routes it has.
+pub data LeakKey { leaker: NetworkId, source: NetworkId, receiver: NetworkId }
+
+// What becomes of a leaked route, from the least serious to the most.
+type Gravity = would_be_rejected | would_be_admitted | rejected | admitted
 
 pub data Survey {
   stops: List<List<Stop>>,  // each network's different choices, from the one that it starts with
@@ -32,7 +35,7 @@ pub fn survey_cycle(start: Run, period: Int) -> Survey {
 
   // No leak looks blocked if its receiver reads and admits any route of it.
   claim every step in 0..period {
-    if after(start, step) is some(run) { result.warns_of_step(run) }
+    if after(start, step) is some(run) { result.has_admissions_in_step(run) }
   }
 
   // The route that's shown is one of that leak's, with the clauses that acted on it.
@@ -66,7 +69,7 @@ pub fn survey_cycle(start: Run, period: Int) -> Survey {
 
     invariant survey.is_truthful(start, period)
     invariant every step in 0..done {
-      if after(start, step) is some(past) { survey.warns_of_step(past) }
+      if after(start, step) is some(past) { survey.has_admissions_in_step(past) }
     }
 
     spec was = run
@@ -78,15 +81,15 @@ pub fn survey_cycle(start: Run, period: Int) -> Survey {
     }
 
     for at, id in batch {
-      invariant every other in batch[..at] { survey.warns_of(heard[other]) }
+      invariant every other in batch[..at] { survey.has_admission_in(heard[other]) }
 
       survey.note_leak(heard[id])
     }
 
-    prove survey.warns_of_step(was)
+    prove survey.has_admissions_in_step(was)
     for network in readers { survey.note_choice(run.exchange, network, heard) }
     prove every step in 0..done {
-      if after(start, step) is some(past) { survey.warns_of_step(past) }
+      if after(start, step) is some(past) { survey.has_admissions_in_step(past) }
     }
   }
 
@@ -115,7 +118,7 @@ fn Survey.note_choice(edit self, exchange: Exchange, network: NetworkId, heard: 
 }
 
 fn Survey.note_leak(edit self, hearing: Hearing?) {
-  claim @warns_of(hearing) and @keeps_warnings_of(old self)
+  claim @has_admission_in(hearing) and @keeps_admissions_of(old self)
   claim every key, leak in @leaks {
     (old @leaks).get(key) == leak or (is_route_of(key, leak) and leak.hearing == hearing)
   }
@@ -130,7 +133,7 @@ fn Survey.add_unread_leaks(edit self, start: Run, period: Int) {
     if after(start, step) is some(run) { @has_leaks_of(run.exchange) }
   }
 
-  claim @keeps_warnings_of(old self)
+  claim @keeps_admissions_of(old self)
   claim @is_truthful(start, period)
 
   topology = start.exchange.topology.value
@@ -140,7 +143,7 @@ fn Survey.add_unread_leaks(edit self, start: Run, period: Int) {
   for done in 0..period {
     invariant after(start, done) == run and run.exchange.topology == start.exchange.topology
     invariant @has_leaks_of(run.exchange)
-    invariant @is_truthful(start, period) and @keeps_warnings_of(old self)
+    invariant @is_truthful(start, period) and @keeps_admissions_of(old self)
     invariant every step in 0..done {
       if after(start, step) is some(was) { @has_leaks_of(was.exchange) }
     }
@@ -162,7 +165,7 @@ fn Survey.note_unread(edit self, exchange: Exchange, ids: [SessionId]) {
   }
 
   claim every key, _ in old @leaks { @leaks.has(key) }
-  claim @keeps_warnings_of(old self)
+  claim @keeps_admissions_of(old self)
   claim every key, leak in @leaks {
     (old @leaks).get(key) == leak
       or (is_route_of(key, leak) and is_heard_in(leak.hearing, exchange))
@@ -176,10 +179,17 @@ fn Survey.note_unread(edit self, exchange: Exchange, ids: [SessionId]) {
 
 // A leak keeps its place in the list, and the first of its gravest routes.
 fn Survey.add_leak(edit self, take leak: Leak) {
-  key = (leak.hearing.session.from, leak.hearing.session.to, leak.source.id)
-  if @leaks.get(key) is some(shown) and gravity(shown) >= gravity(leak) { return }
+  session = leak.hearing.session
+  key = LeakKey { leaker: session.from, source: leak.source().id, receiver: session.to }
+  if @leaks.get(key) is some(shown) and Int(gravity(shown)) >= Int(gravity(leak)) { return }
   @leaks[key] = leak
 }
 
-// A route that's read outranks any that isn't. After that, an admitted one outranks a rejected one.
-fn gravity(leak: Leak) -> (Bool, Bool) { (leak.is_read, leak.hearing.fate is :admitted) }
+fn gravity(leak: Leak) -> Gravity {
+  is_admitted = leak.hearing.fate is :admitted
+  if leak.is_read {
+    if is_admitted { :admitted } else { :rejected }
+  } else {
+    if is_admitted { :would_be_admitted } else { :would_be_rejected }
+  }
+}

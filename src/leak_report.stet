@@ -10,7 +10,7 @@ pub fn print_leaks(exchange: Exchange, leaks: [Leak], is_brief: Bool) {
   if not leaks.is_empty() { Console.print("") }
   for leak in leaks {
     session = leak.hearing.session
-    from = neighbor_text(topology, leak.source)
+    from = neighbor_text(topology, leak.source())
     to = neighbor_text(topology, session.receiver())
     Console.print("  Leak: {topology.name(session.from)} passes a route from {from} to {to}")
     if is_brief { continue }

@@ -7,9 +7,11 @@ import ./topology { SessionId, is_ascending }
 
 pub data Leak {
   hearing: Hearing,
-  source: Neighbor,
   is_read: Bool = true,  // false if, in a cycle, a newer message always replaces it first
-}
+} where hearing.source is not none
+
+// Returns the neighbor that the leaker learned the route from.
+pub fn Leak.source(self) -> Neighbor { @hearing.source else panic("a leaked route was learned") }
 
 table is_unpaid(role: Role) -> Bool {
   :peer or :provider  => true
@@ -24,7 +26,7 @@ pub fn leak_in(hearing: Hearing) -> Leak? {
     return none
   }
 
-  Leak { hearing, source }
+  Leak { hearing }
 }
 
 // The rule for a leak, from the links and from what the sender has really announced. The second
@@ -43,11 +45,8 @@ pub spec fn is_leak(exchange: Exchange, id: SessionId) -> Bool {
 
 pub fn leak_at(exchange: Exchange, id: SessionId) -> Leak? {
   claim (result is not none) == is_leak(exchange, id)
-  claim if result is some(leak) {
-    hear(exchange, id) == leak.hearing and leak.hearing.source == leak.source
-  }
-
-  claim if result is some(leak) { exchange.run_export(id)?.path.get(1) == leak.source.id }
+  claim if result is some(leak) { hear(exchange, id) == leak.hearing }
+  claim if result is some(leak) { exchange.run_export(id)?.path.get(1) == leak.source().id }
 
   // Most sessions can be ruled out without running a program.
   session = exchange.topology.sessions[id]
@@ -72,7 +71,6 @@ pub spec fn is_found_at(leak: Leak, exchange: Exchange, id: SessionId) -> Bool {
   id < exchange.topology.sessions.size
     and is_leak(exchange, id)
     and hear(exchange, id) == leak.hearing
-    and leak.hearing.source == leak.source
 }
 
 pub spec fn has_every_leak(candidates: [SessionId], exchange: Exchange) -> Bool {
