@@ -51,6 +51,12 @@ spec fn is_heard(hearing: Hearing, start: Run, period: Int) -> Bool {
   }
 }
 
+spec fn are_heard(hearings: [Hearing?], start: Run, period: Int) -> Bool {
+  every hearing in hearings {
+    if hearing is some(it) { is_heard(it, start, period) }
+  }
+}
+
 spec fn is_heard_in(hearing: Hearing, exchange: Exchange) -> Bool {
   opaque
   any id in 0..exchange.topology.sessions.size { hear(exchange, id) == hearing }

@@ -41,61 +41,130 @@ pub fn survey_cycle(start: Run, period: Int) -> Survey {
   // The route that's shown is one of that leak's, with the clauses that acted on it.
   claim result.is_truthful(start, period)
 
-  topology = start.exchange.topology.value
+  // Each lap leaves the run back at the start.
   var run = start
+  heard = lap_to_listen(edit run, period)
+  var survey = lap_for_reads(edit run, period, heard)
+  survey.lap_for_unread_leaks(edit run, period)
+  survey
+}
 
-  // A network may hold an offer that its neighbor has since given up, so the clauses have to be
-  // noted as each message is read. The first lap only brings those notes up to date.
-  var heard = List.filled_by(topology.sessions.size, id => hear(start.exchange, id))
+// A network may hold an offer that its neighbor has since given up, so the clauses have to be noted
+// as each message is read. Returns what each session's receiver has last read as a lap starts.
+fn lap_to_listen(edit run: Run, period: Int) -> List<Hearing?> {
+  proved require period >= 1 and after(run, period) == run
+  claim run == old run and are_heard(result, old run, period)
+
+  spec start = run
+  var heard = List.filled_by(run.exchange.topology.sessions.size, id => hear(run.exchange, id))
   for done in 0..period {
-    invariant after(start, done) == run
-    invariant every hearing in heard {
-      if hearing is some(it) { is_heard(it, start, period) }
-    }
+    invariant after(start, done) == run and are_heard(heard, start, period)
 
     step_and_listen(edit run, edit heard)
   }
 
+  heard
+}
+
+// Notes each choice that's made, and each leak that's read.
+fn lap_for_reads(edit run: Run, period: Int, take heard: List<Hearing?>) -> Survey {
+  proved require period >= 1 and after(run, period) == run and are_heard(heard, run, period)
+  claim run == old run and result.is_truthful(old run, period)
+  claim every step in 0..period {
+    if after(old run, step) is some(past) { result.has_admissions_in_step(past) }
+  }
+
+  spec start = run
+  topology = run.exchange.topology
   var survey = Survey { stops: List.filled(topology.networks.size, List<Stop>()) }
   for hearing in heard { survey.note_leak(hearing) }
   for network in 0..topology.networks.size { survey.note_choice(run.exchange, network, heard) }
 
   for done in 0..period {
-    // The second lap goes through the same states as the first.
-    invariant after(start, done) == run
-    invariant every hearing in heard {
-      if hearing is some(it) { is_heard(it, start, period) }
-    }
-
+    invariant after(start, done) == run and are_heard(heard, start, period)
     invariant survey.is_truthful(start, period)
     invariant every step in 0..done {
       if after(start, step) is some(past) { survey.has_admissions_in_step(past) }
     }
 
-    spec was = run
-    (batch, readers) = (run.next_batch(), run.next_readers())
     proof heard_at(start, period, done, run)
-    step_and_listen(edit run, edit heard)
-    prove every hearing in heard {
-      if hearing is some(it) { is_heard(it, start, period) }
-    }
-
-    for at, id in batch {
-      invariant every other in batch[..at] { survey.has_admission_in(heard[other]) }
-
-      survey.note_leak(heard[id])
-    }
-
-    prove survey.has_admissions_in_step(was)
-    for network in readers { survey.note_choice(run.exchange, network, heard) }
+    survey.step_and_note(edit run, edit heard)
+    prove are_heard(heard, start, period)
     prove every step in 0..done {
       if after(start, step) is some(past) { survey.has_admissions_in_step(past) }
     }
   }
 
-  survey.add_unread_leaks(start, period)
-
   survey
+}
+
+// Once the leaks that are read have been noted, this finds those that never are.
+fn Survey.lap_for_unread_leaks(edit self, edit run: Run, period: Int) {
+  proved require period >= 0 and @is_truthful(run, period)
+  claim every step in 0..period {
+    if after(old run, step) is some(past) { @has_leaks_of(past.exchange) }
+  }
+
+  claim @keeps_admissions_of(old self)
+  claim @is_truthful(old run, period)
+
+  spec start = run
+  topology = run.exchange.topology
+  proof heard_at(start, period, 0, run)
+  @note_unread(run.exchange, topology.value.session_ids())
+  for done in 0..period {
+    invariant after(start, done) == run and run.exchange.topology == start.exchange.topology
+    invariant @has_leaks_of(run.exchange)
+    invariant @is_truthful(start, period) and @keeps_admissions_of(old self)
+    invariant every step in 0..done {
+      if after(start, step) is some(was) { @has_leaks_of(was.exchange) }
+    }
+
+    // Only a network that changes its choice has anything new to announce.
+    spec earlier = run.exchange
+    changed = run.step_and_compare()
+    ids = changed.flat_map(network => topology.outgoing[network])
+    prove after(start, done + 1) == run
+    proof heard_at(start, period, done + 1, run)
+    proof old_leaks_stay_covered(self, earlier, run.exchange, ids)
+    @note_unread(run.exchange, ids)
+  }
+}
+
+fn Survey.step_and_note(edit self, edit run: Run, edit heard: List<Hearing?>) {
+  claim run == after(old run, 1)
+  claim @has_admissions_in_step(old run) and @keeps_admissions_of(old self)
+  claim every hearing in heard {
+    (old heard).has(hearing) or if hearing is some(it) { is_heard_in(it, (old run).exchange) }
+  }
+
+  claim every key, leak in @leaks {
+    (old @leaks).get(key) == leak
+      or (is_route_of(key, leak) and is_heard_in(leak.hearing, (old run).exchange))
+  }
+
+  spec was = run
+  (batch, readers) = (run.next_batch(), run.next_readers())
+  step_and_listen(edit run, edit heard)
+  for network in readers { @note_choice(run.exchange, network, heard) }
+
+  prove every id in batch { heard[id] == hear(was.exchange, id) }
+  prove every id in batch {
+    if heard[id] is some(it) { is_heard_in(it, was.exchange) }
+  }
+
+  for at, id in batch {
+    invariant @keeps_admissions_of(old self)
+    invariant every other in batch[..at] { @has_admission_in(heard[other]) }
+    invariant every key, leak in @leaks {
+      (old @leaks).get(key) == leak
+        or (is_route_of(key, leak) and is_heard_in(leak.hearing, was.exchange))
+    }
+
+    @note_leak(heard[id])
+  }
+
+  prove every id in batch { @has_admission_in(hear(was.exchange, id)) }
 }
 
 fn step_and_listen(edit run: Run, edit heard: List<Hearing?>) {
@@ -124,39 +193,6 @@ fn Survey.note_leak(edit self, hearing: Hearing?) {
   }
 
   @add_leak(leak_in(hearing else return) else return)
-}
-
-// Goes round again, once the leaks that are read have been noted, to find those that never are.
-fn Survey.add_unread_leaks(edit self, start: Run, period: Int) {
-  proved require period >= 0 and @is_truthful(start, period)
-  claim every step in 0..period {
-    if after(start, step) is some(run) { @has_leaks_of(run.exchange) }
-  }
-
-  claim @keeps_admissions_of(old self)
-  claim @is_truthful(start, period)
-
-  topology = start.exchange.topology.value
-  var run = start
-  proof heard_at(start, period, 0, run)
-  @note_unread(run.exchange, topology.session_ids())
-  for done in 0..period {
-    invariant after(start, done) == run and run.exchange.topology == start.exchange.topology
-    invariant @has_leaks_of(run.exchange)
-    invariant @is_truthful(start, period) and @keeps_admissions_of(old self)
-    invariant every step in 0..done {
-      if after(start, step) is some(was) { @has_leaks_of(was.exchange) }
-    }
-
-    // Only a network that changes its choice has anything new to announce.
-    spec earlier = run.exchange
-    changed = run.step_and_compare()
-    ids = changed.flat_map(network => topology.outgoing[network])
-    prove after(start, done + 1) == run
-    proof heard_at(start, period, done + 1, run)
-    proof old_leaks_stay_covered(self, earlier, run.exchange, ids)
-    @note_unread(run.exchange, ids)
-  }
 }
 
 fn Survey.note_unread(edit self, exchange: Exchange, ids: [SessionId]) {
