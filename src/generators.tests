@@ -1,10 +1,8 @@
-// Compares the program's reports with the model's, on random networks.
+// Draws random scenarios. Each is written out as a file's lines, and built for the model.
 import random
-import server/scenarios { run_command }
-import ./main
 import ./model { Effect, Rule, Test, World }
-import ./model_report { Options, names, prefix_report }
-import ./model_traffic { Block, Wish, track, wish_text }
+import ./model_report { names }
+import ./model_traffic { Block, Wish }
 
 fn pick<T: Copy + Owned>(edit rng: random.Rng, choices: [T]) -> T {
   choices[rng.below(choices.size)]
@@ -106,7 +104,7 @@ fn random_rules(
   rules
 }
 
-fn random_world(edit rng: random.Rng, edit lines: List<Text>) -> World {
+pub fn random_world(edit rng: random.Rng, edit lines: List<Text>) -> World {
   size = 3 + rng.below(4)
   var turns = List.filled_by(size, network => network)
   rng.shuffle(edit turns)
@@ -161,7 +159,7 @@ fn random_world(edit rng: random.Rng, edit lines: List<Text>) -> World {
 
 // Returns the worlds of the file's prefixes, in the order that it names them, and its events. Only
 // an event can originate the second prefix.
-fn random_scenario(
+pub fn random_scenario(
   edit rng: random.Rng,
   edit lines: List<Text>,
 ) -> (List<World>, List<model.Event>) {
@@ -191,7 +189,7 @@ fn random_scenario(
 
 // A ring of networks that each favor the next, and others that pass its routes among peers. Those
 // filter by the path, so they treat one leak's routes differently as the ring goes round.
-fn random_leaky_ring(edit rng: random.Rng, edit lines: List<Text>) -> World {
+pub fn random_leaky_ring(edit rng: random.Rng, edit lines: List<Text>) -> World {
   (ring, size) = (3, 7)
   var turns = List.filled_by(size, network => network)
   rng.shuffle(edit turns)
@@ -226,96 +224,8 @@ fn random_leaky_ring(edit rng: random.Rng, edit lines: List<Text>) -> World {
   World { prefix: "::/0", size, order, turns, roles, imports, exports, origins: Set.of([0]) }
 }
 
-// Checks the whole report on one random scenario, and returns it.
-fn check_scenario(seed: Int, options: Options) -> Text {
-  var rng = random.new(seed), lines = List<Text>()
-  (worlds, events) = random_scenario(edit rng, edit lines)
-  check_report(lines, worlds, events, options)
-}
-
-fn check_report(lines: [Text], worlds: [World], events: [model.Event], options: Options) -> Text {
-  parts = worlds.map(world => prefix_report(world, events, options))
-  expected = parts.map(part => part.0).join("")
-  exit_code = if expected.contains("oscillates") { 3 } else { Int(expected.contains("Leak")) }
-
-  var arguments = "-"
-  if options.is_brief { arguments += " --brief" }
-  if options.is_traced { arguments += " --trace" }
-  if options.only_changes { arguments += " --changes" }
-
-  input = lines.join("\n")
-  result = run_command(arguments, input: input)
-  expect result.stderr == "" and Int(result.exit_code) == exit_code
-  expect result.stdout.cut('\n').1 == expected
-
-  // A limit changes nothing if it's enough, and no verdict is given before it's true.
-  needed = parts.map(part => part.1).max() else panic("there's a prefix")
-  enough = if exit_code == 3 { 3 * needed } else { needed }
-  expect run_command("{arguments} --max-steps {enough}", input: input) == result
-  if needed > 0 {
-    hurried = run_command("{arguments} --max-steps {needed - 1}", input: input)
-    expect hurried.stdout.contains("is undecided: after {needed - 1} step")
-    expect hurried.exit_code == if hurried.stdout.contains("oscillates") { 3 } else { 4 }
-  }
-
-  result.stdout
-}
-
-test "reports on random networks match the model's" with scenarios {
-  set_time_limit(120s)
-  var reports = List<Text>()
-  scenarios.run(main.main, autostart: false, () => {
-    options = Options { is_brief: false, is_traced: false, only_changes: false }
-    for seed in 0..1500 { reports.push(check_scenario(seed, options)) }
-  })
-
-  // The sample has plenty of clean results, leaks and oscillations, and of each order's cycles.
-  settled = reports.filter(it => not it.contains("oscillates"))
-  expect settled.count(it => it.contains("Leak")) >= 50
-  expect settled.count(it => not it.contains("Leak")) >= 50
-
-  cycles = reports.filter_map(it => it.cut_text("oscillates").1)
-  expect cycles.count(it => it.contains("Leak")) >= 50
-  for order in ["queue", "rounds", "turns"] {
-    expect reports.count(it => it.starts_with("Order: {order}") and it.contains("oscillates")) >= 10
-  }
-}
-
-test "changes on random networks match the model's" with scenarios {
-  set_time_limit(120s)
-  var reports = List<Text>()
-  scenarios.run(main.main, autostart: false, () => {
-    for seed in 0..500 {
-      options = Options { is_brief: seed % 2 == 1, is_traced: seed % 4 >= 2, only_changes: true }
-      reports.push(check_scenario(seed, options))
-    }
-  })
-
-  // The sample has plenty of each earlier choice, and of unchanged ones with and without leaks.
-  for kind in ["it chose", "it had no", "it was an", "changes.\n\nThen", "changes.\n\n  Leak"] {
-    expect reports.count(it => it.contains(kind)) >= 50
-  }
-}
-
-test "leaks whose routes change in a cycle match the model's" with scenarios {
-  set_time_limit(120s)
-  var reports = List<Text>()
-  scenarios.run(main.main, autostart: false, () => {
-    options = Options { is_brief: false, is_traced: false, only_changes: false }
-    for seed in 0..300 {
-      var rng = random.new(seed), lines = List<Text>()
-      world = random_leaky_ring(edit rng, edit lines)
-      reports.push(check_report(lines, [world], [], options))
-    }
-  })
-
-  for kind in [" admits ", " rejects ", " would admit ", " would reject "] {
-    expect reports.count(it => it.contains("oscillates") and it.contains(kind)) >= 5
-  }
-}
-
 // Adds 33 networks that reject every route, and links them to the even-numbered ones.
-fn add_crowd(edit worlds: List<World>, edit lines: List<Text>) {
+pub fn add_crowd(edit worlds: List<World>, edit lines: List<Text>) {
   size = worlds[0].size
   for stub in size..size + 33 {
     lines.push("network N{stub} \{ import \{ reject } }")
@@ -333,100 +243,13 @@ fn add_crowd(edit worlds: List<World>, edit lines: List<Text>) {
   }
 }
 
-test "networks with hubs, whose messages are put off, match the model's" with scenarios {
-  set_time_limit(120s)
-  var reports = List<Text>()
-  scenarios.run(main.main, autostart: false, () => {
-    for seed in 0..60 {
-      var rng = random.new(seed), lines = List<Text>()
-      var (worlds, events) = random_scenario(edit rng, edit lines)
-      add_crowd(edit worlds, edit lines)
-      options = Options { is_brief: false, is_traced: seed % 2 == 0, only_changes: seed % 3 == 0 }
-      reports.push(check_report(lines, worlds, events, options))
-    }
-  })
-
-  expect reports.any(it => it.contains("oscillates")) and reports.any(it => it.contains("Leak"))
-}
-
-// `stet test --for` gives this one new seeds.
-test "reports match the model's with any options" (seed: Int, options: Options) with scenarios {
-  set_time_limit(120s)
-  scenarios.run(main.main, autostart: false, () => { _ = check_scenario(seed, options) })
-}
-
-test "a trace has every step that a verdict counts, once and in order" with scenarios {
-  set_time_limit(120s)
-  arguments = each("- --trace", "- --trace --brief")
-  scenarios.run(main.main, autostart: false, () => {
-    var cycles = 0
-    for seed in 0..200 {
-      var rng = random.new(seed), lines = List<Text>()
-      _ = random_scenario(edit rng, edit lines)
-
-      var counted = List<Int>(), shown = List<Int>()
-      for line in run_command(arguments, input: lines.join("\n")).stdout.lines() {
-        if line.strip_prefix("  Step ") is some(step) { shown.push(first_number(step)) }
-        if line.contains("oscillates") { cycles += 1 }
-        total = line.cut_text(" settles after ").1
-          else line.cut_text(" comes back after step ").1
-          else continue
-        for step in 1..=first_number(total) { counted.push(step) }
-      }
-
-      expect shown == counted
-    }
-
-    expect cycles >= 5
-  })
-}
-
-fn first_number(text: Str) -> Int {
-  text.cut(' ').0.trim_suffix(".").to_int() else panic("it starts with a number")
-}
-
-// Rebuilds the full brief report from one with --changes, as a reader would. Each `before` line has
-// to agree with the table so far.
-fn with_changes_put_in(report: Str) -> Text {
-  var paragraphs = List<Text>(), choices = Map<Text, Text>(), is_after_event = false
-  for paragraph in report.trim_end().split_text("\n\n") {
-    lines = paragraph.lines()
-    if lines[0].starts_with("Then ") { is_after_event = true }
-    if not lines[0].contains(" settles after ") {
-      if lines[0].contains(" oscillates") { is_after_event = false }
-      paragraphs.push(paragraph)
-      continue
-    }
-
-    for entry in lines[1..].chunks(if is_after_event { 2 } else { 1 }) {
-      (name, some(choice)) = entry[0].trim().cut(' ') else panic("a choice follows the name")
-      if is_after_event {
-        earlier = entry[1]
-          .replace("    before, it ", "")
-          .replace("chose", "chooses")
-          .replace("had no", "has no")
-          .replace("was an origin", "originates it")
-        expect earlier == choices[name] and earlier != choice
-      }
-
-      choices[name] = choice
-    }
-
-    rows = choices.map((name, choice) => "\n  {name} {choice}").join("")
-    paragraphs.push(lines[0].replace(", and no choice changes", "") + rows)
-    is_after_event = false
-  }
-
-  paragraphs.join("\n\n") + "\n"
-}
-
 fn random_block(edit rng: random.Rng) -> Block {
   spare_bits = rng.below(5)
   Block { first: (rng.below(16) >> spare_bits) << spare_bits, length: 128 - spare_bits }
 }
 
 // Adds a random expectation to the file's lines, at this point among its events.
-fn random_wish(
+pub fn random_wish(
   edit rng: random.Rng,
   size: Int,
   point: Int,
@@ -453,7 +276,7 @@ fn random_wish(
 }
 
 // Adds a random event to the file's lines. `now` has the origins and cuts of each prefix so far.
-fn random_traffic_event(
+pub fn random_traffic_event(
   edit rng: random.Rng,
   edit now: Map<Block, World>,
   edit lines: List<Text>,
@@ -474,65 +297,4 @@ fn random_traffic_event(
 
   lines.push("then {source}")
   model.Event { change, line: lines.size, source }
-}
-
-// Checks the expectations of one random scenario, whose prefixes nest, and returns their section.
-fn check_traffic(seed: Int) -> Text {
-  var rng = random.new(seed), lines = List<Text>()
-  first = random_world(edit rng, edit lines)
-  var now = Map.of_pairs([(Block { first: 0, length: 0 }, first)])
-  var events = List<model.Event>(), wishes = List<Wish>()
-  event_count = 8
-  for point in 0..=event_count {
-    if point > 0 {
-      events.push(random_traffic_event(edit rng, edit now, edit lines))
-    }
-
-    wishes.push(random_wish(edit rng, first.size, point, event_count, edit lines))
-  }
-
-  tracks = now.keys().map(block => {
-    origins = if block.length == 0 { first.origins } else { Set<Int>() }
-    track(block, World { ..first, prefix: block.text(), origins }, events)
-  })
-
-  section = wishes.map(wish => wish_text(wish, tracks, events)).join("")
-
-  bare = lines.map(line => if line.contains("expect") { "" } else { line })
-  above = run_command("- --brief", input: bare.join("\n"))
-  result = run_command("- --brief", input: lines.join("\n"))
-  expect result.stdout == "{above.stdout}\nExpectations:\n{section}" and result.stderr == ""
-  expect result.exit_code
-    == if above.exit_code != 3 and section.contains(" fails") { 5 } else { above.exit_code }
-
-  // Nothing is lost by showing only the changes: no choice, leak, result or exit code.
-  changes = run_command("- --brief --changes", input: lines.join("\n"))
-  expect with_changes_put_in(changes.stdout) == result.stdout
-  expect changes.exit_code == result.exit_code and changes.stderr == ""
-
-  section
-}
-
-test "expectations on random networks match the model's" with scenarios {
-  set_time_limit(120s)
-  var sections = List<Text>()
-  scenarios.run(main.main, autostart: false, () => {
-    for seed in 0..1000 { sections.push(check_traffic(seed)) }
-  })
-
-  // The sample has plenty of each kind of result.
-  kinds = ["holds: e", "holds: a", "fails:", "fails at", "fails after", "unknown:", "has no route"]
-  for kind in kinds { expect sections.count(it => it.contains(kind)) >= 50 }
-  for kind in ["unknown at", "unknown after"] {
-    expect sections.count(it => it.contains(kind)) >= 10
-  }
-
-  expect sections.count(it => it.lines().any(line => line.count("(") > line.count("(::/0)") > 0))
-    >= 10
-}
-
-// `stet test --for` gives this one new seeds.
-test "expectations match the model's on any network" (seed: Int) with scenarios {
-  set_time_limit(120s)
-  scenarios.run(main.main, autostart: false, () => { _ = check_traffic(seed) })
 }
