@@ -104,24 +104,22 @@ fn random_rules(
   rules
 }
 
-pub fn random_world(edit rng: random.Rng, edit lines: List<Text>) -> World {
-  size = 3 + rng.below(4)
+// Adds a random order to the file's lines, and returns a world in that order with N0 as its origin.
+// It has no links or programs yet.
+fn random_bare_world(edit rng: random.Rng, size: Int, edit lines: List<Text>) -> World {
   var turns = List.filled_by(size, network => network)
   rng.shuffle(edit turns)
   order: Text = pick(edit rng, ["queue", "rounds", "turns"])
   lines.push(if order == "turns" { "order turns {names(turns, ", ")}" } else { "order {order}" })
 
-  origins = Set.of([0, pick(edit rng, [0, 0, 0, size - 1])])
-  var world = World {
-    prefix: "::/0",
-    size,
-    order,
-    turns,
-    roles: Map(),
-    imports: [],
-    exports: [],
-    origins,
-  }
+  origins = Set.of([0])
+  World { prefix: "::/0", size, order, turns, roles: Map(), imports: [], exports: [], origins }
+}
+
+pub fn random_world(edit rng: random.Rng, edit lines: List<Text>) -> World {
+  size = 3 + rng.below(4)
+  var world = random_bare_world(edit rng, size, edit lines)
+  world.origins.add(pick(edit rng, [0, 0, 0, size - 1]))
 
   lines.push("policy common-import \{")
   common_import = List.filled_by(2, _ => random_rule(edit rng, size, true, edit lines))
@@ -134,7 +132,8 @@ pub fn random_world(edit rng: random.Rng, edit lines: List<Text>) -> World {
   has_ring = rng.below(2) == 0
   for network in 0..size {
     favorite: Int? = if has_ring { network % (size - 1) + 1 } else { none }
-    lines.push("network N{network} \{ {if origins.has(network) { "originate ::/0" } else { "" }}")
+    own: Str = if world.origins.has(network) { "originate ::/0" } else { "" }
+    lines.push("network N{network} \{ {own}")
     world.imports.push(random_rules(edit rng, size, true, common_import, favorite, edit lines))
     world.exports.push(random_rules(edit rng, size, false, common_export, none, edit lines))
     lines.push("}")
@@ -157,6 +156,19 @@ pub fn random_world(edit rng: random.Rng, edit lines: List<Text>) -> World {
   world
 }
 
+// Adds the event that toggles this link or origin to the file's lines, and toggles it in the world.
+fn add_event(change: model.Change, edit world: World, edit lines: List<Text>) -> model.Event {
+  source = match change {
+    :link(a, b) => "{if world.cut.has((a, b)) { "restore" } else { "cut" }} N{a} to N{b}"
+    :origin(a, prefix) =>
+      "{if world.origins.has(a) { "withdraw" } else { "originate" }} {prefix} at N{a}"
+  }
+
+  world.toggle(change)
+  lines.push("then {source}")
+  model.Event { change, line: lines.size, source }
+}
+
 // Returns the worlds of the file's prefixes, in the order that it names them, and its events. Only
 // an event can originate the second prefix.
 pub fn random_scenario(
@@ -168,20 +180,12 @@ pub fn random_scenario(
   var changed = copy worlds, events = List<model.Event>()
   for _ in 0..4 {
     (a, b) = (rng.below(first.size), rng.below(first.size))
-    var change: model.Change = :link(a, b), source = ""
     if first.roles.has((a, b)) {
-      source = "{if changed[0].cut.has((a, b)) { "restore" } else { "cut" }} N{a} to N{b}"
-      changed[0].toggle(change)
+      events.push(add_event(:link(a, b), edit changed[0], edit lines))
     } else {
       edit world = changed[rng.below(2)]
-      change = :origin(a, world.prefix)
-      source =
-        "{if world.origins.has(a) { "withdraw" } else { "originate" }} {world.prefix} at N{a}"
-      world.toggle(change)
+      events.push(add_event(:origin(a, world.prefix), edit world, edit lines))
     }
-
-    lines.push("then {source}")
-    events.push(model.Event { change, line: lines.size, source })
   }
 
   (worlds.filter(world => lines.any(line => line.contains("originate {world.prefix}"))), events)
@@ -191,13 +195,11 @@ pub fn random_scenario(
 // filter by the path, so they treat one leak's routes differently as the ring goes round.
 pub fn random_leaky_ring(edit rng: random.Rng, edit lines: List<Text>) -> World {
   (ring, size) = (3, 7)
-  var turns = List.filled_by(size, network => network)
-  rng.shuffle(edit turns)
-  order: Text = pick(edit rng, ["queue", "rounds", "turns"])
-  lines.push(if order == "turns" { "order turns {names(turns, ", ")}" } else { "order {order}" })
+  var world = random_bare_world(edit rng, size, edit lines)
   lines.push("network N0 \{ originate ::/0 }")
+  world.imports.push([])
+  world.exports = List.filled(size, List<Rule>())
 
-  var roles = Map<(Int, Int), Text>(), imports: List<List<Rule>> = [[]]
   for network in 1..size {
     (next, other) = (network % ring + 1, 1 + rng.below(size - 1))
     var clauses: List<(Test, Effect, Text)> = [
@@ -212,16 +214,15 @@ pub fn random_leaky_ring(edit rng: random.Rng, edit lines: List<Text>) -> World 
 
     (test, effect, source) = pick(edit rng, clauses)
     lines.push("network N{network} \{ import \{ {source} } }")
-    imports.push([Rule { test, effects: [effect], line: lines.size, source }])
+    world.imports.push([Rule { test, effects: [effect], line: lines.size, source }])
     for peer in 0..network {
       if network > ring and (peer == 0 or rng.below(2) == 0) { continue }
-      for link in [(network, peer), (peer, network)] { roles[link] = "peer" }
+      for link in [(network, peer), (peer, network)] { world.roles[link] = "peer" }
       lines.push("link N{network} peer of N{peer}")
     }
   }
 
-  exports = List.filled(size, List<Rule>())
-  World { prefix: "::/0", size, order, turns, roles, imports, exports, origins: Set.of([0]) }
+  world
 }
 
 // Adds 33 networks that reject every route, and links them to the even-numbered ones.
@@ -275,26 +276,20 @@ pub fn random_wish(
   Wish { line: lines.size, source, points, senders, is_negated, block, at, via }
 }
 
-// Adds a random event to the file's lines. `now` has the origins and cuts of each prefix so far.
+// Adds a random event to the file's lines. `now` has each prefix's origins so far, and its first
+// world has the cuts.
 pub fn random_traffic_event(
   edit rng: random.Rng,
   edit now: Map<Block, World>,
   edit lines: List<Text>,
 ) -> model.Event {
-  first = now.values()[0]
+  (first_block, first) = (now.keys()[0], now.values()[0])
   (a, b) = (rng.below(first.size), rng.below(first.size))
-  var change: model.Change = :link(a, b), source = ""
   if first.roles.has((a, b)) and rng.below(2) == 0 {
-    source = "{if first.cut.has((a, b)) { "restore" } else { "cut" }} N{a} to N{b}"
-    for _, edit world in now { world.toggle(change) }
-  } else {
-    block = if rng.below(4) == 0 { pick(edit rng, now.keys()) } else { random_block(edit rng) }
-    edit world = now.get_or_insert(block, World { ..first, prefix: block.text(), origins: Set() })
-    change = :origin(a, world.prefix)
-    source = "{if world.origins.has(a) { "withdraw" } else { "originate" }} {world.prefix} at N{a}"
-    world.toggle(change)
+    return add_event(:link(a, b), edit now[first_block], edit lines)
   }
 
-  lines.push("then {source}")
-  model.Event { change, line: lines.size, source }
+  block = if rng.below(4) == 0 { pick(edit rng, now.keys()) } else { random_block(edit rng) }
+  edit world = now.get_or_insert(block, World { ..first, prefix: block.text(), origins: Set() })
+  add_event(:origin(a, world.prefix), edit world, edit lines)
 }
