@@ -1,13 +1,11 @@
 #!/bin/sh
 # Runs the built program on each example, and compares its report and exit code.
 set -eu
-examples=$(dirname "$0")/../examples
+. "$(dirname "$0")/helpers.sh"
 
 check() {
-  code=0
-  "$PROGRAM" "$examples/$1.routes" > out || code=$?
+  run "$2" "$examples/$1.routes"
   diff "$examples/$1.out" out
-  [ "$code" = "$2" ] || { echo "$1: expected exit code $2, but got $code"; exit 1; }
 }
 
 check tour 0

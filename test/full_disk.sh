@@ -1,7 +1,7 @@
 #!/bin/sh
 # A report that couldn't be written is never passed off as a verdict.
 set -eu
-examples=$(dirname "$0")/../examples
+. "$(dirname "$0")/helpers.sh"
 [ -w /dev/full ] || { echo "there's no /dev/full" > "$SKIP_FILE"; exit 0; }
 
 check() {
@@ -9,8 +9,8 @@ check() {
   shift
   code=0
   "$PROGRAM" "$examples/$example.routes" "$@" > /dev/full 2> err || code=$?
-  [ "$code" = 101 ] || { echo "$example: expected exit code 101, but got $code"; exit 1; }
-  grep -q "couldn't write" err || { echo "$example: nothing says that it was lost"; exit 1; }
+  [ "$code" = 101 ] || fail "$example: expected exit code 101, but got $code"
+  grep -q "couldn't write" err || fail "$example: nothing says that it was lost"
 }
 
 check tour

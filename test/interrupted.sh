@@ -1,6 +1,7 @@
 #!/bin/sh
 # Whoever stops a long search still has the verdicts that came before it.
 set -eu
+. "$(dirname "$0")/helpers.sh"
 
 # Each ring goes round at its own pace, so the whole state takes an age to repeat.
 awk 'BEGIN {
@@ -23,4 +24,4 @@ sleep 1
 kill $search
 wait $search 2> /dev/null || true
 
-[ "$(grep -cF "chooses [Home]" out)" = 127 ] || { echo "the first verdict was lost"; exit 1; }
+[ "$(grep -cF "chooses [Home]" out)" = 127 ] || fail "the first verdict was lost"

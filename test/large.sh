@@ -1,20 +1,7 @@
 #!/bin/sh
 # Runs the built program on large and awkward inputs.
 set -eu
-
-# Checks the exit code, and leaves the report in out and any complaint in err.
-run() {
-  expected=$1
-  shift
-  code=0
-  "$PROGRAM" "$@" > out 2> err || code=$?
-  [ "$code" = "$expected" ] || { echo "$*: expected exit code $expected, but got $code"; exit 1; }
-}
-
-count() {
-  found=$(grep -cF -- "$2" "$1" || true)
-  [ "$found" = "$3" ] || { echo "expected $3 lines with '$2', but found $found"; exit 1; }
-}
+. "$(dirname "$0")/helpers.sh"
 
 # About as many networks as the internet has, each with two providers.
 awk 'BEGIN {
@@ -38,7 +25,7 @@ awk 'BEGIN {
   for (i = 1; i < 2000; i++) print "network N" i "; link N" i " to N" i - 1
 }' > chain
 run 0 chain --order rounds
-count out "N1999 chooses [N1998 N1997 " 1
+count out "N1999 chooses \[N1998 N1997 " 1
 
 # Every address from each of 1,000 networks, with 200 prefixes. Then the same, with an event for each.
 traffic() {
@@ -58,9 +45,9 @@ for when in start later; do
   traffic $when
   started=$(date +%s)
   run 5 traffic --brief
-  [ $(($(date +%s) - started)) -le 10 ] || { echo "$when: the expectations took too long"; exit 1; }
+  [ $(($(date +%s) - started)) -le 10 ] || fail "$when: the expectations took too long"
   count out "holds: always expect" 1
-  count out " to 10.199.1.0 visits " 1000
+  count out " to 10\.199\.1\.0 visits " 1000
 done
 
 # The same networks and prefixes, with a cut that sends N999 through N998. That changes its routes
@@ -71,13 +58,7 @@ run 5 traffic --brief --changes
 count out "    before, it chose " $((198 + 998))
 
 # A withdrawal in a full mesh, where each network tries stale paths before it gives up.
-awk 'BEGIN {
-  print "network N0 { originate ::/0 }; then withdraw ::/0 at N0"
-  for (i = 1; i < 50; i++) {
-    print "network N" i
-    for (j = 0; j < i; j++) print "link N" i " to N" j
-  }
-}' > mesh
+mesh 50 ::/0 > mesh
 run 0 mesh --brief
 count out "has no route" 50
 
@@ -106,4 +87,4 @@ awk 'BEGIN {
   print "} }"
 }' > far
 run 0 far --brief
-count out "B chooses [A] (length 9487582754655000001)" 1
+count out "B chooses \[A] (length 9487582754655000001)" 1

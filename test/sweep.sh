@@ -1,6 +1,7 @@
 #!/bin/sh
 # An event should cost about as much as it changes, however large the network is.
 set -eu
+. "$(dirname "$0")/helpers.sh"
 ulimit -t 90  # seconds of CPU time for each run, which is many times what it needs
 
 # Cuts and restores each link of 1,000 networks, with 200 prefixes. The checksum is of the report
@@ -15,7 +16,8 @@ awk 'BEGIN {
     }
   }
 }' > sweep
-"$PROGRAM" sweep --brief --changes | md5sum | grep -q ^3b0a98cf94
+checksum=$("$PROGRAM" sweep --brief --changes | md5sum | cut -c 1-10)  # It's too large to keep.
+[ "$checksum" = 3b0a98cf94 ] || fail "sweep: expected the checksum 3b0a98cf94, but got $checksum"
 
 # 20,000 small events of every kind among 20,000 networks, which have policies, a leak and an
 # expectation. Copying the network or running its policies for each event would take minutes.
@@ -33,10 +35,8 @@ awk 'BEGIN {
   print "expect * to reach ::/0 at N0"
 }' > twigs
 for options in "--brief" "--trace" "--max-steps 100000" "--order rounds" "--order turns"; do
-  code=0
-  "$PROGRAM" twigs --changes $options > out || code=$?
-  [ "$code" = 1 ] || { echo "$options: expected exit code 1, but got $code"; exit 1; }
-  [ "$(grep -c "^  Leak: Mill" out)" = 20001 ]
-  [ "$(grep -c "^    before, " out)" = 40000 ]
-  grep -q "holds: expect" out
+  run 1 twigs --changes $options
+  count out "^  Leak: Mill" 20001
+  count out "^    before, " 40000
+  count out "holds: expect" 1
 done

@@ -1,19 +1,14 @@
 #!/bin/sh
 # A withdrawal in a full mesh takes millions of steps, so each has to be cheap.
 set -eu
+. "$(dirname "$0")/helpers.sh"
 ulimit -t 90  # seconds of CPU time for each run, which is many times what it needs
 
-awk 'BEGIN {
-  print "network N0 { originate 192.0.2.0/24 }; then withdraw 192.0.2.0/24 at N0"
-  for (i = 1; i < 250; i++) {
-    print "network N" i
-    for (j = 0; j < i; j++) print "link N" i " to N" j
-  }
-}' > mesh
-"$PROGRAM" mesh --brief > out
-grep -qx "192.0.2.0/24 settles after 11,609,625 steps." out
-[ "$(wc -l < out)" -eq 507 ]
-[ "$(grep -c "has no route" out)" = 250 ]
+mesh 250 192.0.2.0/24 > mesh
+run 0 mesh --brief
+count out '^192\.0\.2\.0/24 settles after 11,609,625 steps\.$' 1
+count out "^" 507
+count out "has no route" 250
 
 # Whatever the policies and the event, a step mustn't run a program for every neighbor. Here each
 # network has a long one, and the mesh loses its only way to the origin.
@@ -27,8 +22,8 @@ filtered() {
       for (j = 1; j < i; j++) print "link N" i " to N" j
     }
   }' > filtered
-  "$PROGRAM" filtered --brief > out
-  [ "$(grep -c "^  N[1-9][0-9]* has no route" out)" = 120 ]
+  run 0 filtered --brief
+  count out "^  N[1-9][0-9]* has no route" 120
 }
 filtered "cut N0 to N1" "prepend 1"
 filtered "withdraw ::/0 at N0" "if length > 100 then reject"
