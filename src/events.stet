@@ -2,9 +2,10 @@
 import ./decision { Choice }
 import ./exchange { Exchange }
 import ./leaks { Leak, has_every_leak }
+import ./lists { is_ascending }
 import ./routes { NetworkId }
 import ./scenario { Change }
-import ./topology { Session, SessionId, is_ascending }
+import ./topology { Session, SessionId }
 
 // A network whose choice has changed.
 pub data Shift { network: NetworkId, earlier: Choice }

@@ -4,9 +4,10 @@ part exchange_messages, exchange_rules, exchange_proofs
 
 import addr
 import ./decision { Choice, Offer, admit, announce, choose, choose_in_tie, is_best, is_better }
+import ./lists { is_ascending, lists_exactly }
 import ./routes { NetworkId, Route }
 import ./scenario { Change }
-import ./topology { SessionId, Topology, is_ascending }
+import ./topology { SessionId, Topology }
 
 // States are compared at every step, so the fields that are cheapest to compare come first.
 pub data State {

@@ -62,11 +62,6 @@ pub spec fn has_told_all(state: State, topology: Topology, prefix: addr.Net) -> 
   every id in 0..topology.sessions.size { has_told(state, topology, prefix, id) }
 }
 
-// The list has the sessions that are flagged, and no others.
-pub spec fn lists_exactly(ids: [SessionId], flags: [Bool]) -> Bool {
-  (every id in ids { id < flags.size }) and every id, flag in flags { ids.has(id) == flag }
-}
-
 // The batch's messages have been read, and no others. A message waits if it's new or still unread.
 pub spec fn has_delivered(was: Exchange, batch: [SessionId], now: State) -> Bool {
   now.is_origin == was.state.is_origin

@@ -2,7 +2,7 @@
 import addr
 import ./decision { Choice }
 import ./exchange { Exchange }
-import ./queue { is_distinct }
+import ./lists { is_distinct }
 import ./routes { NetworkId }
 
 pub type Hop = no_route | arrives | hands_to(NetworkId)

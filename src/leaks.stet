@@ -2,8 +2,9 @@
 // for: it learns a route from a peer or a provider, and announces it to a peer or a provider.
 import ./exchange { Exchange }
 import ./hearings { Hearing, hear }
+import ./lists { is_ascending }
 import ./routes { Neighbor, NetworkId, Role }
-import ./topology { SessionId, is_ascending }
+import ./topology { SessionId }
 
 pub data Leak {
   hearing: Hearing,

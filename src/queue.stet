@@ -1,6 +1,7 @@
 // A queue of distinct sessions, as a linked list. Unlike a ring buffer, it has only one
 // representation for any contents, so two runs that compare equal are the very same value. The
 // proof that a repeat goes on forever relies on that.
+import ./lists { is_distinct }
 import ./topology { SessionId }
 
 pub type Queue {
@@ -35,12 +36,6 @@ spec fn is_linked(
     and is_distinct(ids)
     and (every at, id in ids { id < behind.size and behind[id] == ids.get(at + 1) })
     and every id, next in behind { next is none or ids.has(id) }
-}
-
-pub spec fn is_distinct(ids: [SessionId]) -> Bool {
-  every later in 0..ids.size {
-    every earlier in 0..later { ids[earlier] != ids[later] }
-  }
 }
 
 pub fn Queue.new(session_count: Size) -> Queue {

@@ -1,9 +1,10 @@
 // Delivers an exchange's messages in the stated order, one step at a time.
-import ./exchange { Exchange, has_applied, has_delivered, is_reader, lists_exactly }
-import ./queue { Queue, is_distinct }
+import ./exchange { Exchange, has_applied, has_delivered, is_reader }
+import ./lists { is_ascending, is_distinct, lists_exactly }
+import ./queue { Queue }
 import ./routes { NetworkId }
 import ./scenario { Change, Order }
-import ./topology { SessionId, is_ascending }
+import ./topology { SessionId }
 
 pub type Schedule =
   | queue(Queue)

@@ -1,4 +1,5 @@
 // The networks, and the sessions over which they talk.
+import ./lists { is_ascending }
 import ./policy { Program }
 import ./routes { Neighbor, NetworkId, Role }
 
@@ -53,12 +54,6 @@ pub type Topology {
       a.from < b.from or (a.from == b.from and a.to < b.to)
     }
   }
-
-pub spec fn is_ascending(ids: [Size]) -> Bool {
-  every later in 0..ids.size {
-    every earlier in 0..later { ids[earlier] < ids[later] }
-  }
-}
 
 // Each network's list has exactly the sessions that have that network at this end.
 pub spec fn is_index(lists: [List<SessionId>], ends: [NetworkId], network_count: Int) -> Bool {
