@@ -1,11 +1,8 @@
 // Reads one clause of a policy: [if CONDITION then] ACTION, ACTION…
-import addr
 import ./patterns
 import ./policy { Action, Clause, Comparison, Condition, Ending, Measure, Who }
-import ./routes { NetworkId, Role }
 import ./tokens { Tokens }
-
-pub type Names = Map<Text, NetworkId>
+import ./word_parser { Names, read_network, read_prefix, read_role }
 
 pub fn read_clause(edit tokens: Tokens, names: Names) -> Clause {
   start = tokens.at
@@ -128,32 +125,6 @@ fn read_who(edit tokens: Tokens, names: Names) -> Who {
   } else {
     :network(read_network(edit tokens, names))
   }
-}
-
-pub const business_roles: List<Role> = [:customer, :peer, :provider]
-
-pub fn read_role(edit tokens: Tokens) -> Role? {
-  for role in business_roles {
-    if tokens.eat(role.name) { return role }
-  }
-
-  none
-}
-
-pub fn read_network(edit tokens: Tokens, names: Names) -> NetworkId {
-  name = tokens.word("a network")
-  names.get(name.text) else fail name.mistake("there's no network called {name.text}")
-}
-
-pub fn read_prefix(edit tokens: Tokens) -> addr.Net {
-  word = tokens.word("a prefix such as 192.0.2.0/24")
-  if addr.parse_net(word.text) is some(prefix) and word.text.has('/') { return prefix }
-
-  if addr.parse_net_masked(word.text) is some(masked) {
-    fail word.mistake("{word.text} isn't a prefix. Did you mean {masked}?")
-  }
-
-  fail word.mistake("expected a prefix such as 192.0.2.0/24, but found '{word.text}'")
 }
 
 fn read_number(edit tokens: Tokens) -> u32 {

@@ -1,3 +1,4 @@
+import addr
 import ./tokens { Mistake }
 
 fn parse(text: Str) -> Clause {

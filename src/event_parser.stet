@@ -1,9 +1,10 @@
 // Reads the `then` statements, which change the network after it has settled.
 import addr
-import ./clause_parser { Names, read_network, read_prefix }
 import ./routes { NetworkId }
 import ./scenario { Change, Event, Scenario }
 import ./tokens { Mistake, Tokens }
+import ./topology { LinkKey, link_key }
+import ./word_parser { Names, read_network, read_prefix }
 
 pub fn read_event(edit tokens: Tokens, names: Names) -> Event {
   start = tokens.at
@@ -25,7 +26,7 @@ pub fn read_event(edit tokens: Tokens, names: Names) -> Event {
 
 // Refuses an event that would change nothing, since that's likely to be a slip.
 pub fn check_events(scenario: Scenario) {
-  var cut = Set<(NetworkId, NetworkId)>(), origins = Set<(addr.Net, NetworkId)>()
+  var cut = Set<LinkKey>(), origins = Set<(addr.Net, NetworkId)>()
   for prefix, networks in scenario.origins {
     for network in networks { origins.add((prefix, network)) }
   }
@@ -33,8 +34,8 @@ pub fn check_events(scenario: Scenario) {
   for event in scenario.events {
     problem: Str = match event.change {
       :link(a, b, _) if scenario.topology.session_between(a, b) is none => "there's no such link"
-      :link(a, b, true) if not cut.add((min(a, b), max(a, b))) => "that link is already cut"
-      :link(a, b, false) if not cut.swap_remove((min(a, b), max(a, b))) => "that link isn't cut"
+      :link(a, b, true) if not cut.add(link_key(a, b)) => "that link is already cut"
+      :link(a, b, false) if not cut.swap_remove(link_key(a, b)) => "that link isn't cut"
       :origin(id, prefix, true) if not origins.add((prefix, id)) =>
         "it already originates that prefix"
       :origin(id, prefix, false) if not origins.swap_remove((prefix, id)) =>

@@ -1,8 +1,8 @@
 // Reads [always] expect SENDERS [not] to reach PREFIX [at NETWORK] [via NETWORK]
-import ./clause_parser { Names, read_network, read_prefix }
 import ./routes { NetworkId }
 import ./scenario { Expectation, Timing }
 import ./tokens { Tokens }
+import ./word_parser { Names, read_network, read_prefix }
 
 // Any of these words may also name a network, so only its place says what a word is.
 pub fn read_expectation(edit tokens: Tokens, names: Names, events_so_far: Size) -> Expectation {

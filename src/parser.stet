@@ -1,13 +1,14 @@
 // Reads a scenario file.
 import addr
-import ./clause_parser { Names, business_roles, read_clause, read_network, read_prefix, read_role }
+import ./clause_parser { read_clause }
 import ./event_parser { check_events, read_event }
 import ./expectation_parser { read_expectation }
 import ./policy { Clause, Condition, Program }
 import ./routes { NetworkId, Role }
 import ./scenario { Event, Expectation, Order, Scenario }
 import ./tokens { Token, Tokens }
-import ./topology { Network, Session, Topology }
+import ./topology { LinkKey, Network, Session, Topology, link_key }
+import ./word_parser { Names, business_roles, read_network, read_prefix, read_role }
 
 table Direction | keyword: Str {
   inward        | "import"
@@ -19,7 +20,7 @@ type Draft {
   names: Names,
   networks: List<Network> = [],
   policies: Map<Text, Program> = Map(),
-  links: Map<(NetworkId, NetworkId), Session> = Map(),  // keyed by `link_key`
+  links: Map<LinkKey, Session> = Map(),
   origins: Map<addr.Net, List<NetworkId>> = Map(),
   order: Order? = none,
   turns: Set<NetworkId> = Set(),
@@ -209,8 +210,6 @@ fn Draft.read_policy(edit self, edit tokens: Tokens) {
 
   @policies[name.text] = program
 }
-
-fn link_key(a: NetworkId, b: NetworkId) -> (NetworkId, NetworkId) { (min(a, b), max(a, b)) }
 
 fn Draft.read_links(edit self, edit tokens: Tokens) {
   name = tokens.peek()

@@ -9,6 +9,11 @@ pub data Network { name: Text, import_program: Program = [], export_program: Pro
 pub data Session { from: NetworkId, to: NetworkId, sender_role: Role }
 pub type SessionId = Size
 
+// Identifies a link, whichever of its ends is named first.
+pub type LinkKey = (NetworkId, NetworkId)
+
+pub fn link_key(a: NetworkId, b: NetworkId) -> LinkKey { (min(a, b), max(a, b)) }
+
 table opposite(role: Role) -> Role {
   :customer => :provider
   :provider => :customer
