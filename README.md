@@ -1,11 +1,47 @@
 # parley
 
-Routing policies that look sensible separately can behave strangely together. `parley` runs import
-and export programs around a made-up network until the announcements settle. It prints each
-network's path with the clauses responsible and any leaked routes, or else the cycle that keeps
-them from settling. The file can also say where traffic should go, and have that checked.
+`parley` is for network engineers who want to try out routing policies before they rely on them.
+Policies that look sensible separately can behave strangely together. You describe a made-up network
+in a file, with each member's import and export programs, and `parley` passes announcements around
+it until they settle. It prints each network's path with the clauses responsible and any leaked
+routes, or else the cycle that keeps them from settling. The file can also say where traffic should
+go, and have that checked.
 
-    stet build -o tmp/parley
+Its main rules are proved, such as that no path has a loop and that each settled choice is the best
+offer. Reading the file and wording the report are only tested.
+[The last section](#whats-proved-and-whats-tested) has the details.
+
+## An example
+
+Run these commands from the top of the project. They build the program, and give it three networks,
+of which A would rather reach Home through B.
+
+```sh
+stet build -o tmp/parley
+tmp/parley - <<'END'
+link Home to A, B
+link A to B
+network Home { originate 192.0.2.0/24 }
+network A { import { if from B then prefer 200 } }
+network B
+END
+```
+
+The report shows that A takes the longer path, and which clause made it do so.
+
+```text
+Order: queue (one message at a time, oldest first)
+
+192.0.2.0/24 settles after 8 steps.
+  Home originates it
+  A chooses [B Home] (preference 200)
+      A import, line 4: if from B then prefer 200
+    passes over [Home] for a higher preference
+  B chooses [Home]
+```
+
+There are larger scenarios in `examples/`:
+
     tmp/parley examples/tour.routes                    # paths, and the reasons for them
     tmp/parley examples/leak.routes                    # a customer leaks between its providers
     tmp/parley examples/bad-gadget.routes --trace      # preferences that chase each other forever
@@ -13,33 +49,32 @@ them from settling. The file can also say where traffic should go, and have that
     tmp/parley examples/wedgie.routes --brief          # a repaired link that isn't used again
     tmp/parley examples/hijack.routes --brief          # a longer prefix that steals traffic
 
-`--brief` leaves out the reasons, `--trace` adds every message, and `--order` overrules the file.
-`--changes` shows [only what each event changes](#showing-only-what-an-event-changes).
-A large cycle can take very long to find, so `--max-steps N` gives up on a run after N steps. A file
-named `-` is standard input.
+## Options and exit codes
 
-It exits with 0 if everything settles, 1 if it settles with a leak, 2 for bad input, 3 for an
-oscillation, 4 if it gave up, 5 if an expectation fails and 101 if the report couldn't be written.
-With several verdicts, it's the first of 3, 4, 5, 1 and 0 that applies.
+The command is `parley FILE`, with any of these options. A file named `-` is standard input.
 
-## An example
+| Option | Effect |
+|-|-|
+| `--brief` | It leaves out the reasons for each choice, and the steps of a cycle. |
+| `--trace` | It adds every message. |
+| `--changes` | It shows [only what each event changes](#showing-only-what-an-event-changes). |
+| `--order ORDER` | It delivers messages by `queue`, `rounds` or `turns`, whatever the file says. |
+| `--max-steps N` | It gives up on a run after N steps, since a large cycle can take very long to find. |
 
-    link Home to A, B
-    link A to B
-    network Home { originate 192.0.2.0/24 }
-    network A { import { if from B then prefer 200 } }
-    network B
+Each prefix gets a *verdict* at the start, and another after each event that concerns it. The verdict
+is that it settles, that it oscillates, or that it's undecided because the steps ran out.
 
-gives
+| Exit code | Meaning |
+|-|-|
+| 0 | Everything settles, with no leak, and every expectation holds. |
+| 1 | A prefix settles with a leak. |
+| 2 | The file or the command line is wrong, and nothing was run. |
+| 3 | A prefix oscillates. |
+| 4 | A prefix is undecided. |
+| 5 | An expectation fails. |
+| 101 | The report couldn't be written. |
 
-    Order: queue (one message at a time, oldest first)
-
-    192.0.2.0/24 settles after 8 steps.
-      Home originates it
-      A chooses [B Home] (preference 200)
-          A import, line 4: if from B then prefer 200
-        passes over [Home] for a higher preference
-      B chooses [Home]
+With several verdicts, the exit code is the first of 3, 4, 5, 1 and 0 that applies.
 
 ## The language
 
@@ -176,11 +211,17 @@ option, and it combines with all the others.
 - `always` shows only the first event that breaks it, so trying each link's failure finds one weak
   link for each expectation.
 - A network with over 32 neighbors may run its export program twice for one message.
+- With `--changes`, an event costs about as much as it changes, except that `order turns` searches the
+  networks for each turn.
 
 ## What's proved, and what's tested
 
-Proved of the simulator, for any network, policies and order of delivery. The proofs don't show that
-a run ends, how long it takes, or that it never crashes.
+`stet prove --thorough` checks the proofs, and `stet test --thorough --scripts` runs the tests.
+
+### Proved
+
+These hold for any network, policies and order of delivery. The proofs don't show that a run ends,
+how long it takes, or that it never crashes.
 
 - **Loops.** No network ever holds or chooses a path that contains itself, and no policy can alter
   which networks are on a path.
@@ -223,43 +264,42 @@ a run ends, how long it takes, or that it never crashes.
 - **Output.** The report so far is written out before work starts on each verdict. If any of the
   report couldn't be written, the exit code is 101, whatever the verdict.
 
-Where the proofs stop, so that these are only tested:
+### Only tested
 
-- Reading the file and the options, which includes finding mistakes and their lines and columns.
-- That the simulator is given the links, policies, origins and order that were read, and that every
-  prefix, event and expectation gets its turn.
-- What each condition and action does, apart from matching a pattern. The proofs about policies take
-  those as they're written.
-- Turning what was found into the report's text, and verdicts and expectations into the exit code.
-- In a cycle, gathering the choices and their clauses, that nothing else is called a leak, that a
-  leak's route is the first that qualifies, which route a leak that's never read is shown with, and
-  that it's the first and shortest cycle.
-- Whose chosen paths a leak is on, and the reason given for passing over an offer.
-- That packets and expectations are judged by the choices of every overlapping prefix, as they were
-  at the right point. Also that a failure lists its senders once each and in order, and that
-  expectations change nothing in the report above their section.
-- For `--changes`, printing each network that was found with its `before` line, and saying when no
-  choice changes. Also that it never alters the exit code or the results of expectations.
+- Reading the file and the options is only tested, which includes finding mistakes and their lines
+  and columns. The parser refuses a second link between two networks, and that's checked again on
+  every run.
+- No proof shows that the simulator is given the links, policies, origins and order that were read,
+  or that every prefix, event and expectation gets its turn.
+- The proofs about policies take each condition and action as it's written. Apart from matching a
+  pattern, what those do is only tested.
+- Turning what was found into the report's text is only tested, and so is combining the verdicts and
+  expectations into one exit code.
+- For a cycle, only tests show that it's the first and shortest one, that its choices and their
+  clauses are gathered rightly, and that nothing else is called a leak. The same goes for which of a
+  leak's routes is shown, beyond what's said above.
+- Whose chosen paths a leak is on is only tested, as is the reason given for passing over an offer.
+- Only tests show that packets and expectations are judged by the choices of every overlapping prefix,
+  as they were at the right point. They also show that a failure lists its senders once each and in
+  order, and that expectations change nothing in the report above their section.
+- For `--changes`, only tests show that each network that was found is printed with its `before` line,
+  that the report says when no choice changes, and that the option never alters the exit code or the
+  results of expectations.
+- Time and memory are only tested or measured.
 
-Checked as it runs: that no two links join the same networks, which the parser has already refused.
+### What the tests cover
 
-The tests compare reports with a separate plain simulator's, on 1,500 random networks and on more
-with `--brief`, `--trace` and `--changes`. They compare every line below the one that states the
-order, cycles included, and try each network with `--max-steps`. Those networks have 3 to 6 members.
-Another 300 have 7, and leak an oscillating ring's routes to networks that filter them by path.
-In 60 more, some networks have over 32 neighbors, which changes when their messages are worked out.
-A script runs one of 75,000, and checks its exit code and that every network gets a route.
-
-Expectations are compared with a plain model's too, on 1,000 more random networks with nested
-prefixes and eight events each. That model sends a packet to every address of a block of 16. A script
-checks `expect * to reach 0.0.0.0/0` on 1,000 networks with 200 prefixes, which takes under a second.
-
-Each of those random networks is also run with `--brief --changes`. Putting the changes into the first
-tables has to give back the whole `--brief` report, and each `before` line has to match the table.
-
-Time and memory are only tested. With `--changes`, an event costs about as much as it changes, except
-that `order turns` searches the networks for each turn. Scripts cut and restore each of 1,963 links
-under 200 prefixes, and withdraw a prefix in a full mesh of 250 networks. Each takes 4 to 10 seconds.
-For expectations, a prefix keeps one table of next hops, and then only the changes up to the points
-that are checked. A test counts what's kept. That sweep of links was measured at 7 MB, at 8 MB with
-one expectation, and at 41 MB with `always`.
+- **Written cases** check the parser's messages, and reports and exit codes for each part of the
+  language and each option.
+- **Random networks**, some thousands of them, are compared with a plain model that shares no code
+  with the program. Reports have to match line for line below the one that states the order, with
+  any options. Most have 3 to 7 members, and some have hubs with over 32 neighbors. For expectations,
+  the model sends a packet to every address of a block of 16. The changes that `--changes` lists also
+  have to add up to the full report.
+- **Scripts** in `test/` run the built program on the examples, a full disk, an interrupted search and
+  large inputs. Those include 75,000 networks, every address from 1,000 networks with 200 prefixes, a
+  sweep that cuts and restores each of 1,963 links under 200 prefixes, and a withdrawal in a full mesh
+  of 250. The last two take 4 to 10 seconds each.
+- **Memory** is tested by counting the next hops that are kept for expectations, which only grow with
+  the changes up to the points that are checked. Measured by hand, the sweep takes 7 MB, or 8 MB with
+  one expectation and 41 MB with `always`.
