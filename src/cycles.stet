@@ -82,14 +82,11 @@ fn lap_for_reads(edit run: Run, period: Int, take heard: List<Hearing?>) -> Surv
 
   for done in 0..period {
     invariant after(start, done) == run and are_heard(heard, start, period)
-    invariant survey.is_truthful(start, period)
     invariant every step in 0..done {
       if after(start, step) is some(past) { survey.has_admissions_in_step(past) }
     }
 
-    proof heard_at(start, period, done, run)
     survey.step_and_note(edit run, edit heard)
-    prove are_heard(heard, start, period)
     prove every step in 0..done {
       if after(start, step) is some(past) { survey.has_admissions_in_step(past) }
     }

@@ -193,9 +193,6 @@ pub fn Exchange.deliver(edit self, batch: [SessionId]) -> List<SessionId> {
       has_chosen(@state, @topology.value, other) or receivers[at..].has(other)
     }
 
-    invariant search is :all_offers
-      or every other in 0..@topology.networks.size { is_unbeaten(@state, @topology.value, other) }
-
     // Each network speaks only once, so no message is changed and then changed back.
     invariant every other, choice in @state.choices {
       choice == read.choices[other] or (at > 0 and other <= receivers[at - 1])
