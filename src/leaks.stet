@@ -12,7 +12,11 @@ pub data Leak {
 } where hearing.source is not none
 
 // Returns the neighbor that the leaker learned the route from.
-pub fn Leak.source(self) -> Neighbor { @hearing.source else panic("a leaked route was learned") }
+pub fn Leak.source(self) -> Neighbor {
+  claim result == @hearing.source
+
+  @hearing.source else panic("a leaked route was learned")
+}
 
 table is_unpaid(role: Role) -> Bool {
   :peer or :provider  => true
